@@ -1,0 +1,3 @@
+# Tomorrow's Load
+
+A power station league, as an HTTP service. SPEC.md is the brief.
