@@ -9,13 +9,16 @@ import server/config
 import server/http
 import server/members
 import server/saved_state
+import server/verbs { Verbs }
 import ./accounts
 import ./league_routes
+import ./power/map { league_grid }
 import ./state { database }
 
 fn add_routes(edit router: http.Router<Text>) {
   accounts.add_routes(edit router)
   league_routes.add_routes(edit router)
+  router.read("GET /grid", (_: http.Anyone) => http.json_of(200, league_grid))
   router.health("/healthz", () => true)
 }
 

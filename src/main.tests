@@ -9,6 +9,15 @@ fn sign_up(name: Str) -> TestClient {
   as_user(name).with_login(anonymous().post("/join", "name={name}&password={name}+password", :form))
 }
 
+test "anyone can read the grid" with scenarios {
+  with_server(() => {
+    grid = anonymous().get("/grid")
+    expect grid.int_at("lines.size") == 8
+    expect grid.text_at("generators.0.name") == "alder-coal"
+    expect grid.int_at("generators.0.warm_up_hours") == 8
+  })
+}
+
 test "a member founds a league, which needs a name" with scenarios {
   with_server(() => {
     tess = sign_up("tess")

@@ -1,0 +1,48 @@
+// What a grid is made of. Power is in whole megawatts, and money is in whole crowns.
+import json { Json }
+
+pub const hours_per_day = 24
+
+pub type Megawatts = Int where 0 <= it <= 100_000
+
+// The price of one megawatt for one hour.
+pub type Price = Int where 0 <= it <= 200
+
+pub data Town { name: Text, peak_demand: Megawatts }
+
+pub data Line {
+  name: Text,
+  from: Text,
+  to: Text,
+  // How readily power takes this line. Of two side by side, one with twice as much carries double.
+  susceptance: Susceptance,
+  limit: LineLimit,
+}
+
+pub type Susceptance = Int where 1 <= it <= 10
+
+// A fifth of the smallest limit is more than rounding to whole megawatts can add to a flow.
+pub type LineLimit = Int where 50 <= it <= 100_000
+
+pub data Generator {
+  name: Text,
+  station: Text,
+  town: Text,
+  capacity: Megawatts,
+  ramp: Megawatts,  // The most that its output can rise or fall from one hour to the next.
+  warm_up_hours: u8,
+  fuel_cost: Price,
+  start_cost: u16,
+  hourly_cost: u16,  // For each hour that it's warming up or warm, whatever its output.
+} where ramp * 5 >= capacity  // So that it can follow demand down. See NOTES.md.
+
+pub data Grid is Json {
+  towns: List<Town>,
+  lines: List<Line>,
+  stations: List<Text>,
+  generators: List<Generator>,
+}
+
+pub fn Grid.town_index(self, name: Str) -> Size {
+  @towns.find_where(town => town.name == name) else panic("a grid only names its own towns")
+}
