@@ -1,0 +1,104 @@
+// How power divides among the lines. This is the usual DC power flow, in exact fractions, so that
+// whether a line is overloaded never depends on rounding.
+import ./grid { Grid, LineLimit }
+
+pub data Network {
+  // The groups of towns that the lines in service join. Power can't pass between two of them.
+  islands: List<List<Size>>,
+  branches: List<Branch>,
+}
+
+// A line that's in service. Of each megawatt that a town exports, it carries shares[town] / scale.
+pub data Branch { line: Size, limit: LineLimit, shares: List<Int>, scale: Scale }
+
+pub type Scale = Int where it > 0
+
+// The flow from the line's first town to its second, times `scale`. `exports` has each town's
+// generation less its consumption, and adds up to 0 in each island.
+pub fn Branch.scaled_flow(self, exports: [Int]) -> Int {
+  var flow = 0
+  for town, share in @shares { flow += share * exports[town] }
+  flow
+}
+
+pub fn Branch.is_overloaded(self, exports: [Int]) -> Bool {
+  @scaled_flow(exports).abs() > @limit * @scale
+}
+
+// `lines_out` are the positions of the lines that aren't in service.
+pub fn Network.new(grid: Grid, lines_out: [Size]) -> Network {
+  var links = List<Link>()
+  for index, line in grid.lines {
+    if lines_out.has(index) { continue }
+    links.push(Link { line: index, from: grid.town_index(line.from), to: grid.town_index(line.to) })
+  }
+
+  // The matrix that turns the towns' voltage angles into their exports.
+  var matrix = List.filled(grid.towns.size, List.filled(grid.towns.size, 0))
+  for Link { line, from, to } in links {
+    susceptance = grid.lines[line].susceptance
+    matrix[from][from] += susceptance
+    matrix[to][to] += susceptance
+    matrix[from][to] -= susceptance
+    matrix[to][from] -= susceptance
+  }
+
+  // Only differences of angle matter, so the matrix has no inverse until one town of each island is
+  // tied to earth. Nothing flows in that tie while the island balances.
+  islands = find_islands(grid.towns.size, links)
+  for island in islands { matrix[island[0]][island[0]] += 1 }
+
+  (angles, scale) = invert(matrix)
+  branches = links.map(link => {
+    line = grid.lines[link.line]
+    shares = List.filled_by(
+      grid.towns.size,
+      town => line.susceptance * (angles[link.from][town] - angles[link.to][town]),
+    )
+
+    Branch { line: link.line, limit: line.limit, shares, scale }
+  })
+
+  Network { islands, branches }
+}
+
+data Link { line: Size, from: Size, to: Size }
+
+fn find_islands(town_count: Size, links: [Link]) -> List<List<Size>> {
+  var islands = List<List<Size>>()
+  for town in 0..town_count {
+    if islands.any(island => island.has(town)) { continue }
+
+    var reached: List<Size> = [town]
+    while links.first_where(it => reached.has(it.from) != reached.has(it.to)) is some(link) {
+      reached.push(if reached.has(link.from) { link.to } else { link.from })
+    }
+
+    islands.push(reached.sorted())
+  }
+
+  islands
+}
+
+// Returns the inverse times the determinant, and the determinant. This is Bareiss's elimination, in
+// which every division is exact. The matrix is positive definite, so every pivot is positive.
+fn invert(matrix: [List<Int>]) -> (List<List<Int>>, Scale) {
+  size = matrix.size
+  var rows =
+    List.filled_by(size, i => matrix[i] + List.filled_by(size, j => if i == j { 1 } else { 0 }))
+  var divisor: Scale = 1
+  for step in 0..size {
+    pivot_row = copy rows[step]
+    for i in 0..size {
+      if i == step { continue }
+      factor = rows[i][step]
+      for j, entry in pivot_row {
+        rows[i][j] = (rows[i][j] * pivot_row[step] - factor * entry) / divisor
+      }
+    }
+
+    divisor = pivot_row[step]
+  }
+
+  (rows.map(row => copy row[size..]), divisor)
+}
