@@ -1,0 +1,80 @@
+// How a generator warms up, ramps and stops, from one hour to the next.
+import ./grid { Generator, Megawatts }
+
+// A generator's state at the end of an hour.
+pub type Machine = cold | warming(hours: Size) | warm(output: Megawatts)
+
+// What a generator does in an hour. One that's `stopping` is outside its plan, and ramping down as
+// fast as it can. One is `tripped` when a breakdown elsewhere leaves its output nowhere to go.
+pub type Status = off | warming | running | stopping | broken | tripped
+
+// The outputs that a generator can reach in an hour.
+pub data Window { floor: Megawatts, ceiling: Megawatts } where floor <= ceiling
+
+pub fn Machine.output(self) -> Megawatts {
+  if self is :warm(output) { output } else { 0 }
+}
+
+pub fn Machine.status(self, generator: Generator, is_planned: Bool) -> Status {
+  claim result is not (:broken | :tripped)
+
+  if not is_planned {
+    return if @output() > generator.ramp { :stopping } else { :off }
+  }
+
+  if self is :warm(_) or @hours_warmed() >= generator.warm_up_hours { :running } else { :warming }
+}
+
+pub fn Machine.window(self, generator: Generator, status: Status) -> Window {
+  floor = max(@output() - generator.ramp, 0)
+  match status {
+    :running => Window { floor, ceiling: min(@output() + generator.ramp, generator.capacity) }
+    :stopping => Window { floor, ceiling: floor }
+    :off | :warming | :broken | :tripped => Window { floor: 0, ceiling: 0 }
+  }
+}
+
+pub fn Machine.after(self, status: Status, output: Megawatts) -> Machine {
+  match status {
+    :running | :stopping => :warm(output)
+    :warming => :warming(@hours_warmed() + 1)
+    :off | :broken | :tripped => :cold
+  }
+}
+
+fn Machine.hours_warmed(self) -> Size {
+  if self is :warming(hours) { hours } else { 0 }
+}
+
+// Whether a generator's limits allow it to go from `before` to `after` in one hour.
+pub spec fn limits_allow(generator: Generator, before: Machine, after: Machine) -> Bool {
+  can_start = after.output() <= generator.ramp
+  is_allowed = match (before, after) {
+    (:cold, :warming(hours)) => hours == 1
+    (:cold, :warm(_)) => generator.warm_up_hours == 0 and can_start
+    (:warming(done), :warming(hours)) => hours == done + 1
+    (:warming(done), :warm(_)) => done >= generator.warm_up_hours and can_start
+    (:warm(_), :warming(_)) => false
+    (:warm(from), :warm(to)) => from - generator.ramp <= to <= from + generator.ramp
+    (_, :cold) => before.output() <= generator.ramp
+  }
+
+  is_allowed and after.output() <= generator.capacity
+}
+
+// Whatever the plan says, no output in the window breaks the generator's limits.
+pub proof fn windows_are_safe(
+  generator: Generator,
+  machine: Machine,
+  is_planned: Bool,
+  output: Megawatts,
+) {
+  require machine.output() <= generator.capacity
+
+  spec status = machine.status(generator, is_planned)
+  spec window = machine.window(generator, status)
+  claim if window.floor <= output <= window.ceiling {
+    limits_allow(generator, machine, machine.after(status, output))
+      and machine.after(status, output).output() == output
+  }
+}
