@@ -6,6 +6,11 @@ import ./grid { Megawatts }
 pub data Source { town: Size, price: Int, floor: Megawatts, ceiling: Megawatts }
   where floor <= ceiling
 
+// Cutting a town's supply, at a price so high that any shift of output is tried first.
+pub fn Source.cut(town: Size, demand: Megawatts) -> Source {
+  Source { town, price: 1_000_000, floor: 0, ceiling: demand }
+}
+
 // Whether `amounts` asks each source for what it can give, and adds up to exactly the demand.
 pub spec fn meets(sources: [Source], demand: Int, amounts: [Int]) -> Bool {
   amounts.size == sources.size

@@ -1,0 +1,147 @@
+// Dispatching one island for one hour: take the cheap power first, and then shift output until no
+// line is overloaded. A solver in floating point proposes the shift, and exact arithmetic decides.
+import ./grid { Megawatts }
+import ./merit { Source, meets }
+import ./network { Branch }
+import ./simplex { Bounds, Constraint, Variable, tolerance }
+
+// `demand` has an entry for every town on the grid, which is 0 outside the island.
+pub data Island { sources: List<Source>, demand: List<Megawatts>, branches: List<Branch> }
+
+// What the merit order wanted from each source, and what's taken once the lines have had their say.
+pub data Dispatch { scheduled: List<Int>, taken: List<Int> }
+
+// Returns none if the generators' floors leave no safe way to balance the island.
+pub fn Island.dispatch(self) -> Dispatch? {
+  claim if result is some(it) { meets(@sources, @demand.sum(), it.scheduled) }
+  claim if result is some(it) {
+    meets(@sources, @demand.sum(), it.taken) and @is_safe(it.taken)
+  }
+
+  claim if result is some(it) and @is_safe(it.scheduled) { it.taken == it.scheduled }
+
+  scheduled = try merit.schedule(@sources, @demand.sum())
+  if @is_safe(scheduled) { return Dispatch { taken: scheduled, scheduled } }
+  Dispatch { scheduled, taken: @use_spare_room(try @relieve()) }
+}
+
+// Each town's generation less its consumption, when `amounts` are taken from the sources.
+pub fn Island.exports(self, amounts: [Int]) -> List<Int> {
+  var exports: List<Int> = @demand.map(mw => -mw)
+  for i, source in @sources { exports[source.town] += amounts[i] }
+  exports
+}
+
+pub fn Island.is_safe(self, amounts: [Int]) -> Bool {
+  exports = @exports(amounts)
+  not @branches.any(branch => branch.is_overloaded(exports))
+}
+
+// Finds whole amounts that overload no line. Rounding the solver's answer can put a full line just
+// over its limit, so such a line is given a margin, which grows until the rounding fits in it.
+fn Island.relieve(self) -> List<Int>? {
+  claim if result is some(amounts) {
+    meets(@sources, @demand.sum(), amounts) and @is_safe(amounts)
+  }
+
+  var margins = List.filled(@branches.size, 0.0)
+  loop {
+    amounts = @round(try @cheapest_fractions(margins))
+    if @is_safe(amounts) { return amounts }
+
+    exports = @exports(amounts)
+    for i, branch in @branches {
+      if branch.is_overloaded(exports) { margins[i] += margin_step }
+    }
+  }
+}
+
+const margin_step = 0.125
+
+// Added to a price for each place down the merit order, so that the solver keeps to it in a tie.
+const tie_break = 1e-4
+
+// The cheapest amounts that keep every line under its limit by its margin.
+fn Island.cheapest_fractions(self, margins: [F64]) -> List<F64>? {
+  variables = List.filled_by(@sources.size, i => Variable {
+    cost: F64(@sources[i].price) + F64(i) * tie_break,
+    bounds: Bounds { low: F64(@sources[i].floor), high: F64(@sources[i].ceiling) },
+  })
+
+  demand = F64(@demand.sum())
+  var constraints: List<Constraint> = [
+    Constraint { weights: @sources.map(_ => 1.0), bounds: Bounds { low: demand, high: demand } },
+  ]
+
+  for i, branch in @branches {
+    scale = F64(branch.scale)
+    center = F64(branch.scaled_flow(@demand.map(mw => Int(mw)))) / scale
+    room = F64(branch.limit) - margins[i]
+    constraints.push(Constraint {
+      weights: @sources.map(source => F64(branch.shares[source.town]) / scale),
+      bounds: Bounds { low: center - room, high: center + room },
+    })
+  }
+
+  simplex.minimize(variables, constraints)
+}
+
+// Rounds the cheapest fractions up and the rest down, so that they still add up to the demand.
+fn Island.round(self, fractions: [F64]) -> List<Int> {
+  claim meets(@sources, @demand.sum(), result)
+
+  narrowed = List.filled_by(@sources.size, i => narrow(@sources[i], fractions[i]))
+  merit.schedule(narrowed, @demand.sum()) else panic("the fractions add up to the demand")
+}
+
+// The same source, limited to the whole numbers on either side of `amount`.
+fn narrow(source: Source, amount: F64) -> Source {
+  claim source.floor <= result.floor and result.ceiling <= source.ceiling
+
+  Source {
+    ..source,
+    floor: (amount + tolerance).floor().to_int(source.floor, source.ceiling)
+      else panic("the solver keeps a source above its floor"),
+    ceiling: (amount - tolerance).ceil().to_int(source.floor, source.ceiling)
+      else panic("the solver keeps a source below its ceiling"),
+  }
+}
+
+// Moves megawatts back from dearer sources to cheaper ones, until any such move would overload a
+// line. So whoever is still held back can be told which line is in their way.
+fn Island.use_spare_room(self, take start: List<Int>) -> List<Int> {
+  proved require meets(@sources, @demand.sum(), start), @is_safe(start)
+  claim meets(@sources, @demand.sum(), result) and @is_safe(result)
+
+  var amounts = start
+  while @cheaper_neighbor(amounts) is some(better) {
+    invariant meets(@sources, @demand.sum(), amounts) and @is_safe(amounts)
+
+    amounts = better
+  }
+
+  amounts
+}
+
+fn Island.cheaper_neighbor(self, amounts: [Int]) -> List<Int>? {
+  proved require meets(@sources, @demand.sum(), amounts)
+  claim if result is some(moved) { meets(@sources, @demand.sum(), moved) and @is_safe(moved) }
+
+  for dearer in reverse 0..@sources.size {
+    if amounts[dearer] == @sources[dearer].floor { continue }
+    for cheaper in 0..dearer {
+      if amounts[cheaper] == @sources[cheaper].ceiling { continue }
+      moved = with_one_moved(amounts, from: dearer, to: cheaper)
+      if @is_safe(moved) { return moved }
+    }
+  }
+
+  none
+}
+
+pub fn with_one_moved(amounts: [Int], from: Size, to: Size) -> List<Int> {
+  var moved = copy amounts
+  moved[from] -= 1
+  moved[to] += 1
+  moved
+}

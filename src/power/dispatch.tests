@@ -1,0 +1,76 @@
+import random
+import ./grid { LineLimit }
+import ./network { Network }
+import ./samples { triangle }
+
+fn generator(town: Size, price: Int, ceiling: Megawatts = 300, floor: Megawatts = 0) -> Source {
+  Source { town, price, floor, ceiling }
+}
+
+// The triangle, with all of its demand in town c. The last source is cutting that.
+fn island(limit: LineLimit, demand: Megawatts, generators: [Source]) -> Island {
+  Island {
+    sources: generators + [Source.cut(2, demand)],
+    demand: [0, 0, demand],
+    branches: Network(triangle(limit), []).branches,
+  }
+}
+
+test "the merit order stands if the lines can carry it" {
+  expect island(100, 150, [generator(0, 10), generator(1, 20)]).dispatch()?.taken
+    == some([150, 0, 0])
+}
+
+// a-c carries two thirds of a's output and a third of b's.
+test "output is shifted just far enough to relieve a line" {
+  expect island(100, 200, [generator(0, 10), generator(1, 20)]).dispatch()
+    == Dispatch { scheduled: [200, 0, 0], taken: [100, 100, 0] }
+}
+
+test "a dearer generator is raised if it relieves the line for less" {
+  generators = [generator(0, 10), generator(1, 20), generator(2, 25)]
+  expect island(100, 200, generators).dispatch()?.taken == some([150, 0, 50, 0])
+}
+
+test "cheap power is given up entirely before any demand is cut" {
+  expect island(100, 300, [generator(0, 0), generator(1, 200)]).dispatch()?.taken
+    == some([0, 300, 0])
+}
+
+test "an overload that can't be relieved cuts demand" {
+  generators = [generator(0, 10), generator(1, 20, ceiling: 40)]
+  expect island(100, 200, generators).dispatch()?.taken == some([130, 40, 30])
+}
+
+test "a generator isn't turned down past its floor, even if that cuts demand" {
+  generators = [generator(0, 10, floor: 120), generator(1, 20)]
+  expect island(100, 200, generators).dispatch()?.taken == some([120, 60, 20])
+}
+
+test "there's no dispatch if a floor overloads a line, or exceeds the demand" {
+  expect island(100, 200, [generator(0, 10, floor: 151)]).dispatch() is none
+  expect island(100, 20, [generator(0, 10, floor: 21)]).dispatch() is none
+}
+
+test "of two equal offers behind a line, the later one is turned down" {
+  generators = [generator(0, 10, ceiling: 100), generator(0, 10, ceiling: 100), generator(2, 50)]
+  expect island(100, 200, generators).dispatch()?.taken == some([100, 50, 50, 0])
+}
+
+test "no whole outputs serve more demand, or serve the same for less" (seed: u64) {
+  var rng = random.new(seed)
+  (limit, demand) = (rng.between(50, 60), rng.between(60, 180))
+  (a, b) = (generator(0, 10, rng.between(80, 120), rng.below(80)), generator(1, 20, rng.below(90)))
+
+  var best: List<Int>? = none
+  for from_a in a.floor..=a.ceiling {
+    for from_b in 0..=b.ceiling {
+      cut = demand - from_a - from_b
+      if cut < 0 or 2 * from_a + from_b > 3 * limit { continue }
+      if best is some(other) and other[2] < cut { continue }
+      best = [from_a, from_b, cut]
+    }
+  }
+
+  expect island(limit, demand, [a, b]).dispatch()?.taken == best
+}
