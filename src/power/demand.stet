@@ -1,0 +1,63 @@
+// The forecast that the shifts see, and the demand that really comes.
+import random { Rng }
+import ./grid { Grid, Megawatts, hours_per_day }
+
+pub type Outlook = mild | cold | hot | holiday
+
+// Each hour's demand, as a percentage of a mild day's peak.
+table profile(outlook: Outlook) -> [u8; hours_per_day] {
+  :mild    => [
+    52, 48, 46, 46, 48, 55, 68, 82, 88, 86, 84, 83, 83, 81, 80, 82, 88, 97, 100, 96, 88, 78, 67, 58,
+  ]
+  :cold    => [
+    56, 53, 52, 52, 55, 63, 80, 98, 104, 101, 98, 96, 95, 94, 94, 98, 107, 116, 118, 112, 100, 85,
+    72, 62,
+  ]
+  :hot     => [
+    55, 51, 49, 48, 49, 53, 62, 73, 82, 90, 97, 103, 107, 110, 111, 110, 107, 103, 98, 92, 85, 77,
+    68, 60,
+  ]
+  :holiday => [
+    51, 46, 42, 40, 40, 41, 44, 50, 57, 63, 68, 72, 73, 69, 65, 65, 69, 75, 78, 76, 72, 66, 60, 54,
+  ]
+}
+
+// For each hour of a day, each town's demand.
+pub type DayDemand = List<List<Megawatts>>
+
+pub fn forecast(grid: Grid, outlook: Outlook) -> DayDemand {
+  profile(outlook).map(percent => grid.towns.map(town => town.peak_demand * percent / 100))
+}
+
+pub fn draw_outlook(edit rng: Rng) -> Outlook { Outlook.all[rng.below(Outlook.all.size)] }
+
+// How many percent the forecast can be out for the whole grid, and on top of that for one town.
+const max_grid_error = 8
+const max_town_error = 2
+
+// The real demand. The error wanders through the day, so a forecast tends to be wrong for hours at
+// a time. `before` is each town's demand in the hour before the first.
+pub fn draw_actual(expected: DayDemand, before: [Megawatts], edit rng: Rng) -> DayDemand {
+  var grid_error = rng.between(-max_grid_error, max_grid_error), last = copy before
+  var actual = DayDemand()
+  for towns in expected {
+    grid_error = (grid_error + rng.between(-2, 2)).clamp(-max_grid_error, max_grid_error)
+    for town, mw in towns {
+      percent = 100 + grid_error + rng.between(-max_town_error, max_town_error)
+      last[town] = limit_fall(last[town], (mw * percent + 50) / 100)
+    }
+
+    actual.push(last)
+  }
+
+  actual
+}
+
+// A town's demand falls by at most a fifth in an hour, and every generator can shed a fifth of its
+// output. So unless something breaks, four fifths of the last hour's dispatch is always safe.
+pub fn limit_fall(last: Megawatts, next: Megawatts) -> Megawatts {
+  claim result * 5 >= last * 4
+  claim if next * 5 >= last * 4 { result == next }
+
+  max(next, (last * 4).ceil_div(5))
+}
