@@ -2,55 +2,58 @@
 // line is overloaded. A solver in floating point proposes the shift, and exact arithmetic decides.
 import ./grid { Megawatts }
 import ./merit { Source, meets }
-import ./network { Branch }
+import ./network { Network }
 import ./simplex { Bounds, Constraint, Variable, tolerance }
 
-// `demand` has an entry for every town on the grid, which is 0 outside the island.
-pub data Island { sources: List<Source>, demand: List<Megawatts>, branches: List<Branch> }
+pub data Island { sources: List<Source>, loads: List<Load>, network: Network }
+pub data Load { town: Size, demand: Megawatts }
+
+pub fn Island.demand(self) -> Int { @loads.sum(load => load.demand) }
+
+pub spec fn Island.is_met_by(self, amounts: [Int]) -> Bool {
+  meets(@sources, @loads.sum(load => load.demand), amounts)
+}
 
 // What the merit order wanted from each source, and what's taken once the lines have had their say.
 pub data Dispatch { scheduled: List<Int>, taken: List<Int> }
 
 // Returns none if the generators' floors leave no safe way to balance the island.
 pub fn Island.dispatch(self) -> Dispatch? {
-  claim if result is some(it) { meets(@sources, @demand.sum(), it.scheduled) }
-  claim if result is some(it) {
-    meets(@sources, @demand.sum(), it.taken) and @is_safe(it.taken)
-  }
+  claim if result is some(it) { @is_met_by(it.scheduled) }
+  claim if result is some(it) { @is_met_by(it.taken) and @is_safe(it.taken) }
 
   claim if result is some(it) and @is_safe(it.scheduled) { it.taken == it.scheduled }
 
-  scheduled = try merit.schedule(@sources, @demand.sum())
+  scheduled = try merit.schedule(@sources, @demand())
   if @is_safe(scheduled) { return Dispatch { taken: scheduled, scheduled } }
   Dispatch { scheduled, taken: @use_spare_room(try @relieve()) }
 }
 
 // Each town's generation less its consumption, when `amounts` are taken from the sources.
 pub fn Island.exports(self, amounts: [Int]) -> List<Int> {
-  var exports: List<Int> = @demand.map(mw => -mw)
+  var exports = List.filled(@network.town_count, 0)
+  for load in @loads { exports[load.town] -= load.demand }
   for i, source in @sources { exports[source.town] += amounts[i] }
   exports
 }
 
 pub fn Island.is_safe(self, amounts: [Int]) -> Bool {
   exports = @exports(amounts)
-  not @branches.any(branch => branch.is_overloaded(exports))
+  not @network.branches.any(branch => branch.is_overloaded(exports))
 }
 
 // Finds whole amounts that overload no line. Rounding the solver's answer can put a full line just
 // over its limit, so such a line is given a margin, which grows until the rounding fits in it.
 fn Island.relieve(self) -> List<Int>? {
-  claim if result is some(amounts) {
-    meets(@sources, @demand.sum(), amounts) and @is_safe(amounts)
-  }
+  claim if result is some(amounts) { @is_met_by(amounts) and @is_safe(amounts) }
 
-  var margins = List.filled(@branches.size, 0.0)
+  var margins = List.filled(@network.branches.size, 0.0)
   loop {
     amounts = @round(try @cheapest_fractions(margins))
     if @is_safe(amounts) { return amounts }
 
     exports = @exports(amounts)
-    for i, branch in @branches {
+    for i, branch in @network.branches {
       if branch.is_overloaded(exports) { margins[i] += margin_step }
     }
   }
@@ -68,14 +71,15 @@ fn Island.cheapest_fractions(self, margins: [F64]) -> List<F64>? {
     bounds: Bounds { low: F64(@sources[i].floor), high: F64(@sources[i].ceiling) },
   })
 
-  demand = F64(@demand.sum())
+  demand = F64(@demand())
   var constraints: List<Constraint> = [
     Constraint { weights: @sources.map(_ => 1.0), bounds: Bounds { low: demand, high: demand } },
   ]
 
-  for i, branch in @branches {
+  loads_alone = @exports(List.filled(@sources.size, 0))
+  for i, branch in @network.branches {
     scale = F64(branch.scale)
-    center = F64(branch.scaled_flow(@demand.map(mw => Int(mw)))) / scale
+    center = -F64(branch.scaled_flow(loads_alone)) / scale
     room = F64(branch.limit) - margins[i]
     constraints.push(Constraint {
       weights: @sources.map(source => F64(branch.shares[source.town]) / scale),
@@ -88,10 +92,10 @@ fn Island.cheapest_fractions(self, margins: [F64]) -> List<F64>? {
 
 // Rounds the cheapest fractions up and the rest down, so that they still add up to the demand.
 fn Island.round(self, fractions: [F64]) -> List<Int> {
-  claim meets(@sources, @demand.sum(), result)
+  claim @is_met_by(result)
 
   narrowed = List.filled_by(@sources.size, i => narrow(@sources[i], fractions[i]))
-  merit.schedule(narrowed, @demand.sum()) else panic("the fractions add up to the demand")
+  merit.schedule(narrowed, @demand()) else panic("the fractions add up to the demand")
 }
 
 // The same source, limited to the whole numbers on either side of `amount`.
@@ -110,12 +114,12 @@ fn narrow(source: Source, amount: F64) -> Source {
 // Moves megawatts back from dearer sources to cheaper ones, until any such move would overload a
 // line. So whoever is still held back can be told which line is in their way.
 fn Island.use_spare_room(self, take start: List<Int>) -> List<Int> {
-  proved require meets(@sources, @demand.sum(), start), @is_safe(start)
-  claim meets(@sources, @demand.sum(), result) and @is_safe(result)
+  proved require @is_met_by(start), @is_safe(start)
+  claim @is_met_by(result) and @is_safe(result)
 
   var amounts = start
   while @cheaper_neighbor(amounts) is some(better) {
-    invariant meets(@sources, @demand.sum(), amounts) and @is_safe(amounts)
+    invariant @is_met_by(amounts) and @is_safe(amounts)
 
     amounts = better
   }
@@ -124,8 +128,8 @@ fn Island.use_spare_room(self, take start: List<Int>) -> List<Int> {
 }
 
 fn Island.cheaper_neighbor(self, amounts: [Int]) -> List<Int>? {
-  proved require meets(@sources, @demand.sum(), amounts)
-  claim if result is some(moved) { meets(@sources, @demand.sum(), moved) and @is_safe(moved) }
+  proved require @is_met_by(amounts)
+  claim if result is some(moved) { @is_met_by(moved) and @is_safe(moved) }
 
   for dearer in reverse 0..@sources.size {
     if amounts[dearer] == @sources[dearer].floor { continue }

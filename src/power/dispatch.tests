@@ -1,6 +1,5 @@
 import random
 import ./grid { LineLimit }
-import ./network { Network }
 import ./samples { triangle }
 
 fn generator(town: Size, price: Int, ceiling: Megawatts = 300, floor: Megawatts = 0) -> Source {
@@ -11,8 +10,8 @@ fn generator(town: Size, price: Int, ceiling: Megawatts = 300, floor: Megawatts 
 fn island(limit: LineLimit, demand: Megawatts, generators: [Source]) -> Island {
   Island {
     sources: generators + [Source.cut(2, demand)],
-    demand: [0, 0, demand],
-    branches: Network(triangle(limit), []).branches,
+    loads: [Load { town: 2, demand }],
+    network: Network(triangle(limit), []),
   }
 }
 

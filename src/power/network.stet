@@ -3,6 +3,7 @@
 import ./grid { Grid, LineLimit }
 
 pub data Network {
+  town_count: Size,
   // The groups of towns that the lines in service join. Power can't pass between two of them.
   islands: List<List<Size>>,
   branches: List<Branch>,
@@ -59,7 +60,7 @@ pub fn Network.new(grid: Grid, lines_out: [Size]) -> Network {
     Branch { line: link.line, limit: line.limit, shares, scale }
   })
 
-  Network { islands, branches }
+  Network { town_count: grid.towns.size, islands, branches }
 }
 
 data Link { line: Size, from: Size, to: Size }
