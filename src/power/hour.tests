@@ -1,0 +1,45 @@
+import ./samples { generator_at, triangle }
+
+// A slow generator in town a, and a quick one in town c, where all the demand is.
+const pair = triangle(100, [generator_at("a", ramp: 60), generator_at("c")])
+
+fn running_at(from_a: Megawatts, from_c: Megawatts, lines_out: [Size] = []) -> GridState {
+  GridState { machines: [:warm(from_a), :warm(from_c)], demand: [0, 0, 300], lines_out }
+}
+
+fn conditions(take broken: List<Text> = []) -> Conditions {
+  Conditions { demand: [0, 0, 300], offers: [10, 90], broken, reverses_ties: false }
+}
+
+fn next(before: GridState, given: Conditions) -> GridState {
+  run(pair, before, given).state_after(pair)
+}
+
+test "cheap power is used up to a line's limit" {
+  expect next(running_at(120, 180), conditions()) == running_at(150, 150)
+}
+
+test "losing the tight line lets more power go round" {
+  expect next(running_at(150, 150), conditions(["a-c"])) == running_at(210, 90, lines_out: [1])
+}
+
+test "others make up for a broken generator" {
+  expect next(running_at(150, 150), conditions(["a"])).machines == [:cold, :warm(300)]
+}
+
+test "a generator that's cut off from all demand trips, unless it can stop in time" {
+  expect next(running_at(61, 239), conditions(["a-b", "a-c"])).machines == [:cold, :warm(300)]
+  expect next(running_at(60, 240), conditions(["a-b", "a-c"])).machines == [:warm(0), :warm(300)]
+}
+
+test "a repaired line stays out until it can return without tripping a generator" {
+  expect next(running_at(211, 89, lines_out: [1]), conditions())
+    == running_at(271, 29, lines_out: [1])
+  expect next(running_at(210, 90, lines_out: [1]), conditions()) == running_at(150, 150)
+}
+
+test "equal offers can be taken in either order" {
+  tied = Conditions { ..conditions(), offers: [10, 10] }
+  expect next(running_at(60, 240), tied) == running_at(120, 180)
+  expect next(running_at(60, 240), Conditions { ..tied, reverses_ties: true }) == running_at(0, 300)
+}
