@@ -1,6 +1,10 @@
 // Grids for tests.
 import random { Rng }
+import ./day { Breakdown, Day, Offer }
+import ./demand
 import ./grid { Generator, Grid, Line, LineLimit, Megawatts, Town }
+import ./hour { GridState, Hour }
+import ./map { league_grid }
 
 // Three towns, joined by the lines a-b, a-c and b-c. Between any two, two thirds of the power takes
 // the direct line, and a third goes round by the other town. Only a-c is likely to fill up.
@@ -59,4 +63,45 @@ pub fn random_grid(edit rng: Rng) -> Grid {
   })
 
   Grid { stations: towns.map(town => town.name), towns, lines, generators }
+}
+
+// Two days on the grid, with patchy plans, and demand that leaps up or falls as fast as it may.
+fn random_days(grid: Grid, edit rng: Rng) -> List<Day> {
+  var last: List<Megawatts> = grid.towns.map(_ => 0)
+  List.filled_by(2, number => Day {
+    number,
+    demand: List.filled_by(24, _ => {
+      for i, town in grid.towns {
+        last[i] = demand.limit_fall(last[i], if rng.below(4) == 0 { town.peak_demand } else { 0 })
+      }
+
+      copy last
+    }),
+    offers: grid.generators.map(generator => Offer {
+      generator: generator.name,
+      price: rng.below(11) * 20,
+      from_hour: rng.below(2) * rng.below(12),
+      until_hour: 24 - rng.below(2) * rng.below(12),
+    }),
+    breakdowns: random_breakdowns(grid, edit rng),
+  })
+}
+
+fn random_breakdowns(grid: Grid, edit rng: Rng) -> List<Breakdown> {
+  names = grid.lines.map(it => it.name) + grid.generators.map(it => it.name)
+  chance = F64(rng.below(3)) * 0.2
+  chosen = names.filter(_ => rng.chance(chance))
+  chosen.map(equipment => {
+    from_hour = rng.below(24)
+    Breakdown { equipment, from_hour, until_hour: rng.between(from_hour + 1, 24) }
+  })
+}
+
+// Runs those days from cold, on the league's grid or a random one.
+pub fn random_hours(seed: u64) -> (Grid, List<Hour>) {
+  var rng = random.new(seed)
+  grid = if rng.below(3) == 0 { league_grid } else { random_grid(edit rng) }
+  var state = GridState.cold(grid)
+  hours = random_days(grid, edit rng).flat_map(day => day.run(grid, edit state))
+  (grid, hours)
 }
