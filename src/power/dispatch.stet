@@ -143,7 +143,13 @@ fn Island.cheaper_neighbor(self, amounts: [Int]) -> List<Int>? {
   none
 }
 
-pub fn with_one_moved(amounts: [Int], from: Size, to: Size) -> List<Int> {
+// The lines that would be overloaded if one megawatt were moved from one source to another.
+pub fn Island.lines_in_the_way(self, amounts: [Int], from: Size, to: Size) -> List<Size> {
+  exports = @exports(with_one_moved(amounts, from, to))
+  @network.branches.filter(branch => branch.is_overloaded(exports)).map(branch => branch.line)
+}
+
+fn with_one_moved(amounts: [Int], from: Size, to: Size) -> List<Int> {
   var moved = copy amounts
   moved[from] -= 1
   moved[to] += 1

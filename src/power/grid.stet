@@ -46,3 +46,8 @@ pub data Grid is Json {
 pub fn Grid.town_index(self, name: Str) -> Size {
   @towns.find_where(town => town.name == name) else panic("a grid only names its own towns")
 }
+
+// The names of the lines at those positions, once each, in the grid's order.
+pub fn Grid.line_names(self, positions: [Size]) -> List<Text> {
+  Set.of(positions).keys().sorted().map(at => copy @lines[at].name)
+}

@@ -77,6 +77,11 @@ fn Hour.trips(self) -> Int {
   @islands.sum(island => island.runs.count(it => it.unit.fault == :tripped))
 }
 
+pub fn Hour.island_of(self, town: Size) -> read Balance {
+  @islands.first_where(island => island.supplies.any(it => it.town == town))
+    else panic("every town is in an island")
+}
+
 pub fn Hour.run_of(self, generator: Generator) -> Run {
   for island in @islands {
     if island.runs.first_where(it => it.unit.generator == generator) is some(found) { return found }

@@ -1,0 +1,54 @@
+import ./grid { Megawatts, Price }
+import ./hour { Conditions, GridState }
+import ./samples { generator_at, random_hours, triangle }
+
+const pair = triangle(100, [generator_at("a"), generator_at("b")])
+
+fn report(demand: Megawatts, offers: [Price?], take broken: List<Text> = []) -> HourReport {
+  conditions = Conditions { demand: [0, 0, demand], offers, broken, reverses_ties: false }
+  HourReport(pair, 0, hour.run(pair, GridState.cold(pair), conditions))
+}
+
+test "a relieved overload shows the flow before and after" {
+  relieved = report(200, [10, 20])
+  expect relieved.cuts.is_empty()
+  expect relieved.lines.map(it => it.state) == [:normal, :relieved, :normal]
+  expect relieved.lines[1].scheduled_flow == 133.3 and relieved.lines[1].flow == 100
+}
+
+test "an overload that can't be relieved is reported with its cut" {
+  cut = report(200, [10, none])
+  expect (cut.demand, cut.generated, cut.unserved) == (200, 150, 50)
+  expect cut.towns[2] == TownReport { town: "c", demand: 200, unserved: 50 }
+  expect cut.lines[1].state == :cut_demand
+  explanation = "No shift of output could relieve the overload on a-c."
+  expect cut.cuts == [Cut { mw: 50, reason: :overload, lines: ["a-c"], explanation }]
+}
+
+test "a shortage isn't blamed on a line" {
+  expect report(400, [10, none]).cuts.map(it => (it.reason, it.mw))
+    == [(:shortage, 100), (:overload, 150)]
+}
+
+test "a town that's cut off has a shortage" {
+  dark = report(200, [10, 20], ["a-c", "b-c"])
+  expect dark.lines.map(it => it.state) == [:normal, :out, :out]
+  explanation = "Too little generation was ready to supply c."
+  expect dark.cuts == [Cut { mw: 200, reason: :shortage, explanation }]
+}
+
+test "no line is ever over its limit, and every cut is explained" (seed: u64) {
+  (grid, hours) = random_hours(seed)
+  for at, done in hours {
+    reported = HourReport(grid, at, done)
+    expect reported.demand == done.conditions.demand.sum()
+    expect reported.lines.all(it => it.flow.units.abs() <= it.limit * 10)
+    expect reported.cuts.sum(cut => cut.mw) == reported.unserved
+    expect reported.cuts.all(cut => cut.lines.is_empty() == (cut.reason is :shortage))
+
+    // A line that's blamed really is full.
+    for line in reported.lines.filter(it => it.state is :cut_demand) {
+      expect line.flow.units.abs() >= (line.limit - 1) * 10
+    }
+  }
+}
