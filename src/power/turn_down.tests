@@ -1,0 +1,95 @@
+import ./grid { Megawatts, Price }
+import ./hour { Conditions, GridState }
+import ./machine { Machine }
+import ./samples { generator_at, random_hours, triangle }
+
+const pair = triangle(100, [generator_at("a", ramp: 100), generator_at("c", ramp: 100)])
+
+// One hour for the generators in towns a and c, with all the demand in c.
+data Scene {
+  before: List<Megawatts>,
+  demand: Megawatts,
+  offers: List<Price?> = [10, 90],
+  broken: List<Text> = [],
+}
+
+fn Scene.steps(self, generator: Str) -> List<TurnDown> {
+  state = GridState { ..GridState.cold(pair), machines: @before.map(mw => Machine.warm(mw)) }
+  conditions = Conditions {
+    demand: [0, 0, @demand],
+    offers: @offers,
+    broken: @broken,
+    reverses_ties: false,
+  }
+
+  done = hour.run(pair, state, conditions)
+  island = done.island_of(pair.town_index(generator))
+  rank = island.runs.find_where(it => it.unit.generator.name == generator) else panic("it's there")
+  explain(pair, island, rank)
+}
+
+fn Scene.reasons(self, generator: Str) -> List<(Int, Reason)> {
+  @steps(generator).map(step => (step.mw, step.reason))
+}
+
+test "steady output needs no reason" {
+  expect Scene { before: [100, 0], demand: 100 }.reasons(each("a", "c")).is_empty()
+}
+
+test "the market turns a generator down" {
+  expect Scene { before: [100, 0], demand: 80 }.reasons("a") == [(20, :lower_demand)]
+  expect Scene { before: [0, 150], demand: 150 }.reasons("c") == [(100, :cheaper_power)]
+}
+
+test "a plan's end turns a generator down" {
+  expect Scene { before: [150, 0], demand: 150, offers: [none, 90] }.reasons("a")
+    == [(100, :plan_ended)]
+}
+
+test "a breakdown stops a generator, or trips it" {
+  steady = Scene { before: [150, 0], demand: 150 }
+  expect Scene { ..steady, broken: ["a"] }.reasons("a") == [(150, :breakdown)]
+  expect Scene { ..steady, broken: ["a-b", "a-c"] }.reasons("a") == [(150, :tripped)]
+}
+
+test "a generator that's held back is told which line is full, even as its output rises" {
+  expect Scene { before: [120, 0], demand: 200 }.steps("a") == [TurnDown(50, :overload, ["a-c"])]
+}
+
+test "a generator that was relieving a line is told when another does that better" {
+  trio = triangle(100, ["a", "b", "c"].map(town => generator_at(town)))
+  state = GridState { ..GridState.cold(trio), machines: [:warm(0), :warm(300), :cold] }
+  conditions = Conditions {
+    demand: [0, 0, 300],
+    offers: [10, 20, 25],
+    broken: [],
+    reverses_ties: false,
+  }
+
+  island = hour.run(trio, state, conditions).islands[0]
+  expect island.runs.map(it => it.output) == [150, 0, 150]
+  expect explain(trio, island, 1) == [TurnDown(300, :less_relief)]
+}
+
+test "dearer power only displaces cheaper power for the sake of a full line" (seed: u64) {
+  (grid, hours) = random_hours(seed)
+  for island in hours.flat_map(done => done.islands) {
+    exports = island.island.exports(island.dispatch.taken)
+    full = island.island.network.branches
+      .filter(it => it.scaled_flow(exports).abs() > (it.limit - 1) * it.scale)
+      .map(it => copy grid.lines[it.line].name)
+
+    for rank, run in island.runs {
+      for step in explain(grid, island, rank) {
+        expect step.lines.is_empty() == (step.reason is not :overload)
+        expect step.lines.all(line => full.has(line))
+      }
+
+      if run.output == run.unit.window().ceiling { continue }
+      for other in island.runs.filter(it => it.unit.price() > run.unit.price()) {
+        is_displacing = other.output > other.unit.window().floor
+        expect not is_displacing or (other.unit.town != run.unit.town and not full.is_empty())
+      }
+    }
+  }
+}
