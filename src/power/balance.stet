@@ -64,6 +64,11 @@ pub type Balance {
   claim @runs.sum(it => it.output) + @supplies.sum(it => it.unserved)
     == @supplies.sum(it => it.demand)
 
+// A generator's place in the island's merit order.
+pub fn Balance.rank_of(self, generator: Generator) -> Size {
+  @runs.find_where(it => it.unit.generator == generator) else panic("it's in its town's island")
+}
+
 // The towns of one island, and the lines that they may use.
 pub data Area { loads: List<Load>, network: Network }
 
