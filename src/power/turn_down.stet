@@ -1,6 +1,6 @@
 // The reason for every instruction to turn down. A generator is turned down when it makes less than
 // it did the hour before, or less than the merit order wanted from it.
-import ./balance { Balance, Run }
+import ./balance { Balance }
 import ./grid { Grid }
 
 pub data TurnDown { mw: Int, reason: Reason, lines: List<Text>, explanation: Text }
@@ -50,17 +50,15 @@ fn why_unwanted(balance: Balance, rank: Size) -> Reason {
   }
 }
 
-// A running generator loses its output to falling demand, to cheaper generators, or to dearer
-// sources that suit the lines better. The largest of those is given as the reason.
+// If demand fell and cheaper power rose, the larger of the two is given as the reason. If neither
+// did, the generator had only been making that much for the sake of the lines.
 fn where_it_went(balance: Balance, rank: Size) -> Reason {
   demand_fall = balance.runs.sum(it => it.unit.before.output()) - balance.island.demand()
-  cheaper_rise = total_rise(balance.runs[..rank])
-  dearer_rise = total_rise(balance.runs[rank + 1..])
-  if max(demand_fall, cheaper_rise) <= dearer_rise { return :less_relief }
+  cheaper_rise = balance.runs[..rank].sum(it => max(it.output - it.unit.before.output(), 0))
+  is_still_relieving = balance.runs[rank].output > balance.runs[rank].scheduled
+  if is_still_relieving or max(demand_fall, cheaper_rise) == 0 { return :less_relief }
   if cheaper_rise > demand_fall { :cheaper_power } else { :lower_demand }
 }
-
-fn total_rise(runs: [Run]) -> Int { runs.sum(it => max(it.output - it.unit.before.output(), 0)) }
 
 // The lines that keep a generator from taking its place back from those that were raised instead.
 fn lines_holding_back(balance: Balance, rank: Size) -> List<Size> {

@@ -56,7 +56,16 @@ test "a generator that's held back is told which line is full, even as its outpu
   expect Scene { before: [120, 0], demand: 200 }.steps("a") == [TurnDown(50, :overload, ["a-c"])]
 }
 
-test "a generator that was relieving a line is told when another does that better" {
+test "a fall in demand keeps its own reason when a line turns the generator down further" {
+  expect Scene { before: [200, 0], demand: 195 }.reasons("a")
+    == [(5, :lower_demand), (45, :overload)]
+}
+
+test "a generator that's relieving a line is told when less of that is needed" {
+  expect Scene { before: [150, 100], demand: 220 }.reasons("c") == [(30, :less_relief)]
+}
+
+test "a generator that was relieving a line is told when cheaper power takes its place" {
   trio = triangle(100, ["a", "b", "c"].map(town => generator_at(town)))
   state = GridState { ..GridState.cold(trio), machines: [:warm(0), :warm(300), :cold] }
   conditions = Conditions {
@@ -68,7 +77,7 @@ test "a generator that was relieving a line is told when another does that bette
 
   island = hour.run(trio, state, conditions).islands[0]
   expect island.runs.map(it => it.output) == [150, 0, 150]
-  expect explain(trio, island, 1) == [TurnDown(300, :less_relief)]
+  expect explain(trio, island, 1) == [TurnDown(300, :cheaper_power)]
 }
 
 test "dearer power only displaces cheaper power for the sake of a full line" (seed: u64) {
