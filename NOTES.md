@@ -11,7 +11,7 @@
   by more than a fifth in an hour, and every generator can shed a fifth of its capacity in an hour.
   Letting a trainer enter demand or generators would reopen the question.
 - **Is there a highest price?** Demand doesn't respond to price, so a shift that the grid can't do
-  without could charge anything. Prices run from 0 to 200 a MWh.
+  without could charge anything. Prices run from 0 to 120 a MWh.
 
 ## Rules that must always hold
 1. Each hour, the whole megawatts generated plus the demand left unserved equal the demand exactly.

@@ -32,7 +32,7 @@ test "a dearer generator is raised if it relieves the line for less" {
 }
 
 test "cheap power is given up entirely before any demand is cut" {
-  expect island(100, 300, [generator(0, 0), generator(1, 200)]).dispatch()?.taken
+  expect island(100, 300, [generator(0, 0), generator(1, 120)]).dispatch()?.taken
     == some([0, 300, 0])
 }
 

@@ -6,7 +6,7 @@ pub const hours_per_day = 24
 pub type Megawatts = Int where 0 <= it <= 100_000
 
 // The price of one megawatt for one hour.
-pub type Price = Int where 0 <= it <= 200
+pub type Price = Int where 0 <= it <= 120
 
 pub data Town { name: Text, peak_demand: Megawatts }
 

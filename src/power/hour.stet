@@ -67,7 +67,7 @@ fn run_without(grid: Grid, lines_out: [Size], units: [Unit], conditions: Conditi
   network = Network(grid, lines_out)
   islands = network.islands.map(towns => {
     loads = towns.map(town => Load { town, demand: conditions.demand[town] })
-    Area { loads, network }.balance(units.filter(unit => towns.has(unit.town)))
+    Area { loads, network: copy network }.balance(units.filter(unit => towns.has(unit.town)))
   })
 
   Hour { conditions, lines_out, islands }

@@ -20,20 +20,20 @@ pub const league_grid = Grid {
     Town { name: "highfell", peak_demand: 70 },
   ],
   lines: [
-    line("northmoor", "highfell", susceptance: 2, limit: 120),
-    line("northmoor", "midvale", susceptance: 4, limit: 280),
-    line("highfell", "midvale", susceptance: 2, limit: 160),
-    line("highfell", "eastport", susceptance: 2, limit: 200),
-    line("midvale", "kingsbury", susceptance: 4, limit: 260),
-    line("eastport", "kingsbury", susceptance: 3, limit: 180),
-    line("eastport", "southbay", susceptance: 2, limit: 120),
+    line("northmoor", "highfell", susceptance: 2, limit: 80),
+    line("northmoor", "midvale", susceptance: 4, limit: 220),
+    line("highfell", "midvale", susceptance: 2, limit: 110),
+    line("highfell", "eastport", susceptance: 2, limit: 110),
+    line("midvale", "kingsbury", susceptance: 4, limit: 200),
+    line("eastport", "kingsbury", susceptance: 3, limit: 190),
+    line("eastport", "southbay", susceptance: 2, limit: 110),
     line("southbay", "kingsbury", susceptance: 3, limit: 160),
   ],
   stations: ["alder", "birch", "cedar", "damson"],
   generators: fleet("alder", "northmoor", haulage: 0)
     + fleet("birch", "highfell", haulage: 0)
-    + fleet("cedar", "eastport", haulage: 4)
-    + fleet("damson", "southbay", haulage: 4),
+    + fleet("cedar", "eastport", haulage: 1)
+    + fleet("damson", "southbay", haulage: 1),
 }
 
 fn line(from: Str, to: Str, susceptance: Susceptance, limit: LineLimit) -> Line {
@@ -42,9 +42,9 @@ fn line(from: Str, to: Str, susceptance: Susceptance, limit: LineLimit) -> Line 
 
 // Every station has one generator of each kind. The cheaper its fuel, the slower it is.
 table Kind | capacity: Int | ramp: Int | warm_up: u8 | fuel: Int | start: u16 | hourly: u16 {
-  coal     | 160           | 32        | 8           | 20        | 6000       | 500
-  gas      | 140           | 70        | 3           | 45        | 1200       | 300
-  jet      | 80            | 80        | 0           | 90        | 200        | 100
+  coal     | 160           | 32        | 8           | 20        | 6000       | 900
+  gas      | 200           | 100       | 3           | 45        | 1200       | 600
+  jet      | 120           | 120       | 0           | 70        | 200        | 100
 }
 
 // `haulage` is what it costs to bring fuel to that town.

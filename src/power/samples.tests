@@ -79,7 +79,7 @@ fn random_days(grid: Grid, edit rng: Rng) -> List<Day> {
     }),
     offers: grid.generators.map(generator => Offer {
       generator: generator.name,
-      price: rng.below(11) * 20,
+      price: rng.below(7) * 20,
       from_hour: rng.below(2) * rng.below(12),
       until_hour: 24 - rng.below(2) * rng.below(12),
     }),

@@ -39,7 +39,7 @@ test "a generator that's left cold costs nothing" {
 test "being slow to turn down doesn't let a generator name its price" {
   var state = GridState.cold(pair)
   _ = statement(edit state, [Offer { generator: "a", price: 30 }])
-  greedy = statement(edit state, [Offer { generator: "a", price: 200 }])
+  greedy = statement(edit state, [Offer { generator: "a", price: 120 }])
   expect greedy.entries[..4].map(it => it.output) == [140, 80, 20, 0]
   expect greedy.revenue == 240 * 50
   expect greedy.entries[0].turn_downs.map(it => it.reason) == [:cheaper_power]
