@@ -1,19 +1,102 @@
 // The routes that found a league and say who is in it.
+import error
 import json { Json }
 import server/http { Created, Reply, Request, Response, SignedIn }
 import server/verbs { Verbs }
-import ./league { League, LeagueName }
+import ./access
+import ./league { League, LeagueName, Person }
 import ./state { database }
 
-pub fn add_routes(edit router: http.Router<Text>) { router.write("POST /leagues", create) }
+pub fn add_routes(edit router: http.Router<Text>) {
+  router.write("POST /leagues", create)
+  router.read("GET /leagues", list)
+  router.read("GET /leagues/:id", show)
+  router.write("DELETE /leagues/:id", delete)
+  router.write("PUT /leagues/:id/stations/:station/shift", seat_shift)
+  router.write("DELETE /leagues/:id/stations/:station/shift", remove_shift)
+}
+
+data LeagueView is Json { id: Text, name: Text, trainer: Text, standings: List<Standing> }
+data Standing { station: Text, shift: Text? }
+
+fn view(id: Str, league: League) -> LeagueView {
+  standings = league.seats.map(seat => Standing { station: seat.station, shift: seat.shift?.name })
+  LeagueView { id, name: league.name, trainer: league.trainer.name, standings }
+}
 
 data NewLeague is Json { name: LeagueName }
-data LeagueView is Json { id: Text, name: Text }
 
 fn create(caller: SignedIn<Text>, request: Request, new: NewLeague) -> Response {
   database.write(request, caller, (state, tx) => {
+    member = error.found(tx.members.get(tx.user_id))
     id = tx.new_id()
-    state.leagues.insert(id, League { name: new.name, trainer: tx.user_id })
-    Created(LeagueView { id, name: new.name }).respond()
+    league = League(new.name, Person { id: tx.user_id, name: member.name })
+    state.leagues.insert(id, league)
+    Created(view(id, league)).respond()
+  })
+}
+
+type PageSize = Int where 1 <= it <= 200
+data Wanted is http.Query { from: Text = "", limit: PageSize = 50 }
+data LeaguePage is Json { leagues: List<LeagueView>, next: Text? }
+
+fn list(caller: SignedIn<Text>, request: Request, wanted: Wanted) -> LeaguePage {
+  database.read(request, state => {
+    own = state.leagues.all_with_key(it => it.member, caller.id)
+    page = own.page(wanted.from, wanted.limit, (id, league) => view(id, league))
+    LeaguePage { leagues: page.items, next: page.next }
+  })
+}
+
+fn show(caller: SignedIn<Text>, request: Request, id: Str) -> LeagueView {
+  database.read(request, state => view(id, access.viewer_for(state, caller, id).league))
+}
+
+fn delete(caller: SignedIn<Text>, request: Request, id: Str) -> Response {
+  database.write(request, caller, (state, tx) => {
+    access.writer_for(state, tx, id).permit(:train)
+    state.remove_league(id)
+    http.empty(204)
+  })
+}
+
+data NewShift is Json { name: Text }
+
+fn seat_shift(
+  caller: SignedIn<Text>,
+  request: Request,
+  id: Str,
+  station: Str,
+  new: NewShift,
+) -> Response {
+  database.write(request, caller, (state, tx) => {
+    viewer = access.writer_for(state, tx, id)
+    viewer.permit(:train)
+    seat = viewer.seat(station)
+    member = error.check_field("name", tx.members.by_name(new.name), "isn't a member's name")
+    if seat.shift?.id != member.id {
+      if seat.shift is not none {
+        fail error.conflict("that station has a shift", code: "station_taken")
+      }
+
+      if viewer.league.member_ids().has(member.id) {
+        fail error.conflict("that member already has a role in this league", code: "in_league")
+      }
+
+      state.set_shift(id, station, Person { id: member.id, name: member.name })
+    }
+
+    http.json_of(200, view(id, access.writer_for(state, tx, id).league))
+  })
+}
+
+fn remove_shift(caller: SignedIn<Text>, request: Request, id: Str, station: Str) -> Response {
+  database.write(request, caller, (state, tx) => {
+    viewer = access.writer_for(state, tx, id)
+    seat = viewer.seat(station)
+    viewer.permit(:oversee(station))
+    tx.withhold_stored_responses(error.found(seat.shift).id)
+    state.set_shift(id, station, none)
+    http.empty(204)
   })
 }

@@ -1,12 +1,38 @@
 // These tests run the real server on a simulated network, disk and clock.
+import json
+import tasks
 import server/access_test { Customer }
 import server/request_search
-import server/scenarios { TestClient, anonymous, as_user, wait }
+import server/scenarios { Reply, TestClient, anonymous, as_user, wait }
 
 fn with_server(scenario: fn()) { scenarios.run(main, scenario) }
 
 fn sign_up(name: Str) -> TestClient {
   as_user(name).with_login(anonymous().post("/join", "name={name}&password={name}+password", :form))
+}
+
+// A league in which Ann runs alder and Bo runs birch. Everyone's name begins with `prefix`.
+data Game { path: Text, trainer: TestClient, ann: TestClient, bo: TestClient }
+
+fn new_game(prefix: Str = "") -> Game {
+  trainer = sign_up("{prefix}tess")
+  id = trainer.post("/leagues", named("{prefix}Winter")).text_at("id")
+  game = Game {
+    path: "/leagues/{id}",
+    trainer,
+    ann: sign_up("{prefix}ann"),
+    bo: sign_up("{prefix}bo"),
+  }
+
+  expect game.seat("alder", "{prefix}ann").status() == 200
+  expect game.seat("birch", "{prefix}bo").status() == 200
+  game
+}
+
+fn named(name: Str) -> Text { json.object().put("name", name).finish() }
+
+fn Game.seat(self, station: Str, name: Str) -> Reply {
+  @trainer.put("{@path}/stations/{station}/shift", named(name))
 }
 
 test "anyone can read the grid" with scenarios {
@@ -27,6 +53,57 @@ test "a member founds a league, which needs a name" with scenarios {
   })
 }
 
+test "only the people in a league can see it" with scenarios {
+  with_server(() => {
+    Game { path, ann, .. } = new_game()
+    expect ann.get(path).text_at("standings.1.shift") == "bo"
+    expect ann.get("/leagues").int_at("leagues.size") == 1
+    stranger = sign_up("cy")
+    expect stranger.get(path).status() == 404
+    expect stranger.get("/leagues").int_at("leagues.size") == 0
+  })
+}
+
+test "the trainer seats each member once, at a station that's free" with scenarios {
+  with_server(() => {
+    game = new_game()
+    _ = sign_up("cy")
+    expect game.seat("alder", "ann").status() == 200
+    expect game.seat("alder", "cy").text_at("error") == "station_taken"
+    for name in ["ann", "tess"] {
+      expect game.seat("cedar", name).text_at("error") == "in_league"
+    }
+
+    expect game.seat("cedar", "nobody").status() == 400
+    expect game.seat("elm", "cy").status() == 404
+    expect game.ann.put("{game.path}/stations/cedar/shift", named("cy")).status() == 403
+  })
+}
+
+test "of two members seated at one station at once, only one gets it" with scenarios {
+  with_server(() => {
+    game = new_game()
+    names = ["cy", "di"]
+    for name in names { _ = sign_up(name) }
+    statuses =
+      simulate(only: [], () => tasks.map_index(2, i => game.seat("cedar", names[i]).status()))
+    expect statuses.sorted() == [200, 409]
+  })
+}
+
+test "a shift may leave, and only the trainer may dismiss one or end the league" with scenarios {
+  with_server(() => {
+    Game { path, trainer, ann, bo } = new_game()
+    expect ann.delete("{path}/stations/birch/shift").status() == 403
+    expect ann.delete(path).status() == 403
+    expect ann.delete("{path}/stations/alder/shift").status() == 204
+    expect trainer.delete("{path}/stations/birch/shift").status() == 204
+    expect ann.get(path).status() == 404 and bo.get(path).status() == 404
+    expect trainer.delete(path).status() == 204
+    expect trainer.get(path).status() == 404
+  })
+}
+
 test "an old session needs the password to delete the account" with scenarios {
   with_server(() => {
     ann = sign_up("ann")
@@ -37,11 +114,24 @@ test "an old session needs the password to delete the account" with scenarios {
 }
 
 // The next two tests find each route by themselves. If they can't make one work, send it here.
-fn set_up_customer(name: Str) -> Customer { Customer { people: [sign_up(name)] } }
+fn set_up_customer(name: Str) -> Customer {
+  game = new_game(name)
+  spare = sign_up("{name}cy")
+  expect game.seat("cedar", "{name}cy").status() == 200
+  Customer {
+    people: [game.trainer, game.ann, game.bo],
+    leavers: [(spare, game.trainer.new_request("DELETE", "{game.path}/stations/cedar/shift", ""))],
+  }
+}
 
 test "each route keeps leagues apart" with scenarios {
   set_time_limit(5m)
-  access_test.run(with_server, set_up_customer)
+
+  // A member doesn't belong to one league, so any trainer may seat them.
+  access_test.run(with_server, set_up_customer, [
+    :shared("/grid"),
+    :shared_input("PUT /leagues/:id/stations/:station/shift", "name"),
+  ])
 }
 
 test "no sequence of requests breaks a rule" (seed: request_search.Seed) with scenarios {

@@ -1,14 +1,17 @@
 // The stored data, and the rules that every change to it follows.
 import server/saved_state { Tx }
 import server/store
-import ./league { League }
+import ./league { League, Person }
 
 const max_leagues_per_trainer = 20
 
-pub data LeagueIndexes { trainer: store.Index<Text> }
+pub data LeagueIndexes { trainer: store.Index<Text>, member: store.Index<Text> }
 
 pub LeagueIndexes is store.Indexes<Text, League> {
-  fn add_keys(edit self, _id: Text, league: League) { @trainer.add(league.trainer) }
+  fn add_keys(edit self, _id: Text, league: League) {
+    @trainer.add(league.trainer.id)
+    for id in league.member_ids() { @member.add(id) }
+  }
 }
 
 pub type State {
@@ -19,10 +22,29 @@ pub State is store.Tables
 
 pub const database = saved_state.Database<State>.new()
 
-// Deletes the leagues that a removed member trained. The library calls it as that member.
-pub fn State.remove_member(edit self, edit tx: Tx, _member_id: Str) {
+// Gives a station to a shift, or back to the house.
+pub fn State.set_shift(edit self, id: Str, station: Str, shift: Person?) {
+  _ = @leagues.update(id, league => {
+    for edit seat in league.seats {
+      if seat.station == station { seat.shift = shift }
+    }
+  })
+}
+
+pub fn State.remove_league(edit self, id: Str) {
   State { leagues: _ } = self  // A new table won't compile until it's listed here.
-  for id in @leagues.all_with_key(it => it.trainer, tx.user_id).keys() { @leagues.remove(id) }
+  @leagues.remove(id)
+}
+
+// Deletes the leagues that a removed member trained, and gives their stations back to the house.
+// The library calls it as that member.
+pub fn State.remove_member(edit self, edit tx: Tx, _member_id: Str) {
+  for (id, league) in @leagues.all_with_key(it => it.member, tx.user_id).to_list() {
+    match league.role_of(tx.user_id) else panic("the index only lists a member's own leagues") {
+      :trainer => @remove_league(id)
+      :shift(station) => @set_shift(id, station, none)
+    }
+  }
 }
 
 pub State is saved_state.Stored {
@@ -31,8 +53,16 @@ pub State is saved_state.Stored {
   fn rules(before: State, after: State, edit tx: Tx) {
     State { leagues } = after  // A new table won't compile until it's listed here.
 
-    own_league = leagues.all_new_values(before.leagues, it => it.trainer, id => id == tx.user_id)
-    tx.guard_rule("a league's trainer is the member who founded it", own_league)
+    by_trainer =
+      leagues.all_changes(before.leagues, (_, was, now) => may_change(tx.user_id, was, now))
+    tx.guard_rule("only its trainer changes a league, though a shift may leave it", by_trainer)
+
+    one_role = leagues.all_new_values(
+      before.leagues,
+      it => it.member_ids(),
+      ids => Set.of(ids).size == ids.size,
+    )
+    tx.guard_rule("nobody has two roles in a league", one_role)
 
     tx.guard_rule(
       "a trainer has at most 20 leagues",
@@ -40,4 +70,10 @@ pub State is saved_state.Stored {
       message: "You train too many leagues. Delete one first.",
     )
   }
+}
+
+fn may_change(member_id: Str, was: League?, now: League?) -> Bool {
+  is_trainer =
+    (was?.trainer.id else member_id) == member_id and (now?.trainer.id else member_id) == member_id
+  is_trainer or (was is some(league) and now == league.without(member_id))
 }

@@ -1,10 +1,17 @@
 // These tests break each rule in `State.rules` on purpose. The routes never do, so nothing else
 // would notice if a rule were weakened or removed.
 
-// Whether the rules let `user_id` make this edit to a State in which Tess trains league "0".
+// Tess trains league "0", in which Ann runs alder and Bo runs birch.
+fn sample() -> State {
+  var state = State {}
+  add_league(edit state, "tess", 0)
+  state.set_shift("0", "alder", person("ann"))
+  state.set_shift("0", "birch", person("bo"))
+  state
+}
+
 fn is_allowed(user_id: Str, make_edit: fn(edit State)) -> Bool {
-  var before = State {}
-  add_league(edit before, "tess", 0)
+  before = sample()
   var after = copy before, tx = saved_state.fake_tx(user_id, Moment.epoch())
   make_edit(edit after)
   saved_state.run_rules(before, after, edit tx)
@@ -12,8 +19,10 @@ fn is_allowed(user_id: Str, make_edit: fn(edit State)) -> Bool {
 }
 
 fn add_league(edit state: State, trainer: Str, number: Int) {
-  state.leagues.insert("{number}", League { name: "Winter", trainer })
+  state.leagues.insert("{number}", League("Winter", person(trainer)))
 }
+
+fn person(name: Str) -> Person { Person { id: name, name } }
 
 test "a league's trainer is the member who founded it" {
   expect is_allowed("ann", state => add_league(edit state, "ann", 1))
@@ -25,9 +34,23 @@ test "a trainer has at most 20 leagues" {
   expect not is_allowed("tess", state => for i in 1..21 { add_league(edit state, "tess", i) })
 }
 
-test "a removed member's leagues are deleted, and nobody else's are" {
-  var state = State {}, tx = saved_state.fake_tx("tess", Moment.epoch())
-  for i, trainer in ["tess", "ann"] { add_league(edit state, trainer, i) }
-  state.remove_member(edit tx, "tess")
-  expect state.leagues.all().keys() == ["1"]
+test "only its trainer changes a league, though a shift may leave it" {
+  expect is_allowed("tess", state => state.remove_league("0"))
+  expect not is_allowed("ann", state => state.remove_league("0"))
+  expect is_allowed(each("tess", "ann"), state => state.set_shift("0", "alder", none))
+  expect not is_allowed("bo", state => state.set_shift("0", "alder", none))
+  expect not is_allowed("cy", state => state.set_shift("0", "cedar", person("cy")))
+}
+
+test "nobody has two roles in a league" {
+  expect is_allowed("tess", state => state.set_shift("0", "cedar", person("cy")))
+  name = each("tess", "ann")
+  expect not is_allowed("tess", state => state.set_shift("0", "cedar", person(name)))
+}
+
+test "a removed member's leagues are deleted, and their stations go back to the house" {
+  var state = sample(), tx = saved_state.fake_tx("ann", Moment.epoch())
+  add_league(edit state, "ann", 1)
+  state.remove_member(edit tx, "ann")
+  expect state.leagues.all().values().map(it => it.member_ids()) == [["tess", "bo"]]
 }
