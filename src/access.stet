@@ -1,12 +1,14 @@
 // Who may do what. Handlers reach a league only through these functions.
 import error
 import server/http
+import server/private_rows { Private, Reader }
 import server/saved_state { Tx }
 import ./league { League, Role, Seat }
+import ./plan { Plan }
 import ./state { State }
 
 // A member of a league, with that league as it was when they asked.
-pub check Viewer { pub readonly league: League, role: Role }
+pub check Viewer { pub readonly league: League, role: Role, reader: Reader }
 
 pub fn viewer_for(state: State, caller: http.SignedIn<Text>, id: Str) -> Viewer {
   admit(state, caller.id, id)
@@ -17,21 +19,19 @@ pub fn writer_for(state: State, tx: Tx, id: Str) -> Viewer { admit(state, tx.use
 
 // An outsider gets 404, as if the league didn't exist.
 fn admit(state: State, member_id: Str, id: Str) -> Viewer {
-  claim if succeeds {
-    state.leagues.get(id) is some(it) and it.role_of(member_id) == result.role
-  }
+  claim if succeeds { state.role(result.reader.owner, member_id) == result.role }
 
   league = error.found(state.leagues.get(id))
-  Viewer { role: error.found(league.role_of(member_id)), league }
+  Viewer { role: error.found(league.role_of(member_id)), league, reader: private_rows.read_as(id) }
 }
 
-pub type Action = train | oversee(station: Text)
+pub type Action = train | oversee(station: Text) | operate(station: Text)
 
 fn may(role: Role, action: Action) -> Bool {
   match (role, action) {
     (:trainer, :train | :oversee(_)) => true
-    (:shift(own), :oversee(station)) => own == station
-    (:shift(_), :train) => false
+    (:shift(own), :oversee(station) | :operate(station)) => own == station
+    (:shift(_), :train) | (:trainer, :operate(_)) => false
   }
 }
 
@@ -43,4 +43,19 @@ pub fn Viewer.permit(self, action: Action) {
 
 pub fn Viewer.seat(self, station: Str) -> Seat {
   error.found(@league.seats.first_where(seat => seat.station == station))
+}
+
+// Returns none if the station is on the house's plan.
+pub fn Viewer.plan(self, state: State, station: Str) -> Plan? {
+  claim if succeeds {
+    @role is :trainer or (@role is :shift(own) and own == station)
+  }
+
+  _ = @seat(station)
+  @permit(:oversee(station))
+  @open(try state.plans.get((@reader.owner, station)))
+}
+
+fn Viewer.open<T: Copy>(self, stored: Private<T>) -> T {
+  stored.read(@reader) else panic("a league owns the rows under its id")
 }

@@ -1,5 +1,9 @@
 // A league: one trainer's copy of the grid, and the shifts who compete on it.
+import error
+import ./power/demand { Outlook }
 import ./power/map { league_grid }
+
+pub const season_days = 365
 
 pub type LeagueName = Text
   where 1 <= it.char_count() <= 80 and not it.is_blank(),
@@ -10,7 +14,13 @@ pub data Person { id: Text, name: Text }
 // The house runs a station that has no shift.
 pub data Seat { station: Text, shift: Person? = none }
 
-pub data League { name: LeagueName, trainer: Person, seats: List<Seat> }
+pub data League {
+  name: LeagueName,
+  trainer: Person,
+  seats: List<Seat>,
+  next_day: Int = 1,  // The day that the shifts are planning.
+  outlook: Outlook = :mild,
+}
 
 pub type Role = trainer | shift(station: Text)
 
@@ -29,6 +39,26 @@ pub fn League.role_of(self, member_id: Str) -> Role? {
   if member_id == @trainer.id { return :trainer }
   seat = try @seats.first_where(seat => seat.shift is some(it) and it.id == member_id)
   :shift(seat.station)
+}
+
+// Requests name the day that they mean, so that a late or repeated one can't act on the day after.
+pub fn League.check_is_next(self, day: Int) {
+  claim succeeds == (day == @next_day and day <= season_days)
+
+  @check_is_ahead(day)
+  if day > @next_day {
+    fail error.conflict("day {@next_day} comes first", code: "too_early")
+  }
+}
+
+pub fn League.check_is_ahead(self, day: Int) {
+  if not (1 <= day <= season_days) {
+    fail error.bad_request("a season has days 1 to {season_days}", code: "no_such_day")
+  }
+
+  if day < @next_day {
+    fail error.conflict("day {day} has been run", code: "too_late")
+  }
 }
 
 pub fn League.member_ids(self) -> List<Text> {

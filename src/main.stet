@@ -8,16 +8,23 @@ import server/auth
 import server/config
 import server/http
 import server/members
+import server/private_rows
 import server/saved_state
 import server/verbs { Verbs }
+import ./access
 import ./accounts
 import ./league_routes
+import ./plan_routes
 import ./power/map { league_grid }
 import ./state { database }
+
+// A league's private rows can only be opened for one of its members.
+claim never uses private_rows.read_as except [access.viewer_for, access.writer_for]
 
 fn add_routes(edit router: http.Router<Text>) {
   accounts.add_routes(edit router)
   league_routes.add_routes(edit router)
+  plan_routes.add_routes(edit router)
   router.read("GET /grid", (_: http.Anyone) => http.json_of(200, league_grid))
   router.health("/healthz", () => true)
 }

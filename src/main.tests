@@ -4,6 +4,9 @@ import tasks
 import server/access_test { Customer }
 import server/request_search
 import server/scenarios { Reply, TestClient, anonymous, as_user, wait }
+import server/two_worlds
+import ./power/day { Offer }
+import ./power/grid { Price }
 
 fn with_server(scenario: fn()) { scenarios.run(main, scenario) }
 
@@ -34,6 +37,13 @@ fn named(name: Str) -> Text { json.object().put("name", name).finish() }
 fn Game.seat(self, station: Str, name: Str) -> Reply {
   @trainer.put("{@path}/stations/{station}/shift", named(name))
 }
+
+// A plan that only offers alder's coal.
+fn coal_plan(day: Int, price: Price = 30) -> Text {
+  json.object().put("day", day).put("offers", [Offer { generator: "alder-coal", price }]).finish()
+}
+
+fn Game.alder_plan(self) -> Text { "{@path}/stations/alder/plan" }
 
 test "anyone can read the grid" with scenarios {
   with_server(() => {
@@ -104,6 +114,54 @@ test "a shift may leave, and only the trainer may dismiss one or end the league"
   })
 }
 
+test "a shift reads the forecast, and replaces the house's plan with its own" with scenarios {
+  with_server(() => {
+    game = new_game()
+    forecast = game.ann.get("{game.path}/forecast")
+    expect forecast.int_at("day") == 1 and forecast.int_at("total.18") == 1000
+    expect forecast.int_at("towns.kingsbury.18") == 380
+
+    expect game.ann.get(game.alder_plan()).int_at("offers.size") == 3
+    expect game.ann.put(game.alder_plan(), coal_plan(1)).status() == 200
+    expect game.trainer.get(game.alder_plan()).body == coal_plan(1)
+
+    expect game.ann.delete("{game.path}/stations/alder/shift").status() == 204
+    expect game.trainer.get(game.alder_plan()).int_at("offers.size") == 3
+  })
+}
+
+test "a plan is refused if it's wrong, or isn't the caller's to make" with scenarios {
+  with_server(() => {
+    game = new_game()
+    expect game.bo.put(game.alder_plan(), coal_plan(1)).status() == 403
+    expect game.trainer.put(game.alder_plan(), coal_plan(1)).status() == 403
+    expect game.ann.put(game.alder_plan(), coal_plan(2)).text_at("error") == "too_early"
+    for (good, bad) in [
+      ("alder", "birch"),
+      (":30", ":121"),
+      (":30", ":-1"),
+      (":30", ":30.5"),
+      (":24", ":25"),
+      (`:0,"until_hour":24`, `:9,"until_hour":9`),
+    ] {
+      expect game.ann.put(game.alder_plan(), coal_plan(1).replace(good, bad)).status() == 400
+    }
+  })
+}
+
+test "a rival can't tell what Ann is charging" with scenarios {
+  set_time_limit(5m)
+  two_worlds.run(with_server, worlds => {
+    game = new_game()
+    _ = worlds.secretly_either(
+      owner: game.ann,
+      outsiders: [game.bo, anonymous()],
+      () => game.ann.put(game.alder_plan(), coal_plan(1, price: 30)),
+      () => game.ann.put(game.alder_plan(), coal_plan(1, price: 90)),
+    )
+  })
+}
+
 test "an old session needs the password to delete the account" with scenarios {
   with_server(() => {
     ann = sign_up("ann")
@@ -116,6 +174,7 @@ test "an old session needs the password to delete the account" with scenarios {
 // The next two tests find each route by themselves. If they can't make one work, send it here.
 fn set_up_customer(name: Str) -> Customer {
   game = new_game(name)
+  expect game.ann.put(game.alder_plan(), coal_plan(1)).status() == 200
   spare = sign_up("{name}cy")
   expect game.seat("cedar", "{name}cy").status() == 200
   Customer {

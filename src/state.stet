@@ -1,7 +1,9 @@
 // The stored data, and the rules that every change to it follows.
+import server/private_rows { Private }
 import server/saved_state { Tx }
 import server/store
-import ./league { League, Person }
+import ./league { League, Person, Role }
+import ./plan { Plan }
 
 const max_leagues_per_trainer = 20
 
@@ -16,14 +18,19 @@ pub LeagueIndexes is store.Indexes<Text, League> {
 
 pub type State {
   pub leagues: store.Table<Text, League, store.InMemory, LeagueIndexes> = store.Table(),
+
+  // The other tables' rows are owned by their league, whose id begins their keys. Only access.stet
+  // can look inside them.
+  pub plans: store.Table<(Text, Text), Private<Plan>> = store.Table(),  // by station
 }
 
 pub State is store.Tables
 
 pub const database = saved_state.Database<State>.new()
 
-// Gives a station to a shift, or back to the house.
+// Gives a station to a shift, or back to the house. The last shift's plan goes with them.
 pub fn State.set_shift(edit self, id: Str, station: Str, shift: Person?) {
+  @plans.remove((id, station))
   _ = @leagues.update(id, league => {
     for edit seat in league.seats {
       if seat.station == station { seat.shift = shift }
@@ -32,8 +39,9 @@ pub fn State.set_shift(edit self, id: Str, station: Str, shift: Person?) {
 }
 
 pub fn State.remove_league(edit self, id: Str) {
-  State { leagues: _ } = self  // A new table won't compile until it's listed here.
+  State { leagues: _, plans: _ } = self  // A new table won't compile until it's listed here.
   @leagues.remove(id)
+  _ = @plans.remove_range(:under(id))
 }
 
 // Deletes the leagues that a removed member trained, and gives their stations back to the house.
@@ -51,7 +59,7 @@ pub State is saved_state.Stored {
   keeps_members = true
 
   fn rules(before: State, after: State, edit tx: Tx) {
-    State { leagues } = after  // A new table won't compile until it's listed here.
+    State { leagues, plans } = after  // A new table won't compile until it's listed here.
 
     by_trainer =
       leagues.all_changes(before.leagues, (_, was, now) => may_change(tx.user_id, was, now))
@@ -64,12 +72,23 @@ pub State is saved_state.Stored {
     )
     tx.guard_rule("nobody has two roles in a league", one_role)
 
+    by_shift = plans.all_changes(before.plans, ((id, station), _, now) => {
+      role = before.role(id, tx.user_id)
+      role == :shift(station) or (role == :trainer and now is none)
+    })
+
+    tx.guard_rule("only a station's shift writes its plan", by_shift)
+
     tx.guard_rule(
       "a trainer has at most 20 leagues",
       leagues.count_by(it => it.trainer, tx.user_id) <= max_leagues_per_trainer,
       message: "You train too many leagues. Delete one first.",
     )
   }
+}
+
+pub fn State.role(self, id: Str, member_id: Str) -> Role? {
+  (try @leagues.get(id)).role_of(member_id)
 }
 
 fn may_change(member_id: Str, was: League?, now: League?) -> Bool {

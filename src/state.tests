@@ -48,6 +48,13 @@ test "nobody has two roles in a league" {
   expect not is_allowed("tess", state => state.set_shift("0", "cedar", person(name)))
 }
 
+test "only a station's shift writes its plan" {
+  row = Private("0", Plan { day: 1, offers: [] })
+  for name in ["ann", "bo", "tess", "cy"] {
+    expect is_allowed(name, state => state.plans.put(("0", "alder"), copy row)) == (name == "ann")
+  }
+}
+
 test "a removed member's leagues are deleted, and their stations go back to the house" {
   var state = sample(), tx = saved_state.fake_tx("ann", Moment.epoch())
   add_league(edit state, "ann", 1)

@@ -1,0 +1,75 @@
+// The routes by which a shift reads the forecast and commits its generators.
+import error
+import json { Json }
+import server/http { Request, Response, SignedIn }
+import server/private_rows { Private }
+import server/verbs { Verbs }
+import ./access
+import ./plan { Flaw, Plan, find_flaw, house_offers }
+import ./power/day { Offer }
+import ./power/demand { Outlook }
+import ./power/map { league_grid }
+import ./state { database }
+
+pub fn add_routes(edit router: http.Router<Text>) {
+  router.read("GET /leagues/:id/forecast", show_forecast)
+  router.read("GET /leagues/:id/stations/:station/plan", show)
+  router.write("PUT /leagues/:id/stations/:station/plan", submit)
+}
+
+data Forecast is Json { day: Int, outlook: Outlook, total: List<Int>, towns: Map<Text, List<Int>> }
+
+fn show_forecast(caller: SignedIn<Text>, request: Request, id: Str) -> Forecast {
+  league = database.read(request, state => access.viewer_for(state, caller, id).league)
+  hours = demand.forecast(league_grid, league.outlook)
+  var towns = Map<Text, List<Int>>()
+  for i, town in league_grid.towns { towns[town.name] = hours.map(it => it[i]) }
+  Forecast {
+    day: league.next_day,
+    outlook: league.outlook,
+    total: hours.map(it => it.sum()),
+    towns,
+  }
+}
+
+// The house's plan has no day.
+data PlanView is Json { day: Int?, offers: List<Offer> }
+
+fn show(caller: SignedIn<Text>, request: Request, id: Str, station: Str) -> PlanView {
+  database.read(request, state => {
+    plan = access.viewer_for(state, caller, id).plan(state, station)
+    PlanView { day: plan?.day, offers: plan?.offers else house_offers(station) }
+  })
+}
+
+data NewPlan is Json { day: Int, offers: List<Offer> }
+
+fn submit(
+  caller: SignedIn<Text>,
+  request: Request,
+  id: Str,
+  station: Str,
+  new: NewPlan,
+) -> Response {
+  database.write(request, caller, (state, tx) => {
+    viewer = access.writer_for(state, tx, id)
+    _ = viewer.seat(station)
+    viewer.permit(:operate(station))
+    viewer.league.check_is_next(new.day)
+    if find_flaw(station, new.offers) is some(flaw) { fail refusal(flaw) }
+
+    state.plans.put((id, station), Private(id, Plan { day: new.day, offers: new.offers }))
+    http.json_of(200, PlanView { day: new.day, offers: new.offers })
+  })
+}
+
+fn refusal(flaw: Flaw) -> error.Error {
+  match flaw {
+    :not_own_generator(at) => error.bad_request(
+      "offers[{at}] isn't for one of this station's generators",
+      code: "wrong_generator",
+    )
+    :overlaps_earlier(at) =>
+      error.bad_request("offers[{at}] overlaps another for the same generator", code: "overlap")
+  }
+}
