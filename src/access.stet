@@ -5,6 +5,9 @@ import server/private_rows { Private, Reader }
 import server/saved_state { Tx }
 import ./league { League, Role, Seat }
 import ./plan { Plan }
+import ./power/report { HourReport }
+import ./power/statement { Statement }
+import ./results { Results }
 import ./state { State }
 
 // A member of a league, with that league as it was when they asked.
@@ -54,6 +57,21 @@ pub fn Viewer.plan(self, state: State, station: Str) -> Plan? {
   _ = @seat(station)
   @permit(:oversee(station))
   @open(try state.plans.get((@reader.owner, station)))
+}
+
+pub fn Viewer.hours(self, state: State, day: Int) -> List<HourReport> { @results(state, day).hours }
+
+// A shift only gets its own, since a statement shows prices that may well stand for the next day.
+pub fn Viewer.statements(self, state: State, day: Int) -> List<Statement> {
+  claim if succeeds and @role is :shift(own) {
+    every it in result { it.station == own }
+  }
+
+  @results(state, day).statements.filter(it => may(@role, :oversee(it.station)))
+}
+
+fn Viewer.results(self, state: State, day: Int) -> Results {
+  @open(error.found(state.results.get((@reader.owner, day))))
 }
 
 fn Viewer.open<T: Copy>(self, stored: Private<T>) -> T {

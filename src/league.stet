@@ -1,6 +1,9 @@
 // A league: one trainer's copy of the grid, and the shifts who compete on it.
 import error
+import ./plan { house_offers }
+import ./power/day { Day }
 import ./power/demand { Outlook }
+import ./power/hour { GridState }
 import ./power/map { league_grid }
 
 pub const season_days = 365
@@ -12,7 +15,7 @@ pub type LeagueName = Text
 pub data Person { id: Text, name: Text }
 
 // The house runs a station that has no shift.
-pub data Seat { station: Text, shift: Person? = none }
+pub data Seat { station: Text, shift: Person? = none, earnings: Int = 0 }
 
 pub data League {
   name: LeagueName,
@@ -20,12 +23,23 @@ pub data League {
   seats: List<Seat>,
   next_day: Int = 1,  // The day that the shifts are planning.
   outlook: Outlook = :mild,
+  grid_state: GridState,
 }
 
 pub type Role = trainer | shift(station: Text)
 
 pub fn League.new(take name: LeagueName, take trainer: Person) -> League {
-  League { name, trainer, seats: league_grid.stations.map(station => Seat { station }) }
+  seats = league_grid.stations.map(station => Seat { station })
+  League { name, trainer, seats, grid_state: handover() }
+}
+
+// The shifts take over from a mild day that the house ran, so that they don't begin in a blackout.
+fn handover() -> GridState {
+  var state = GridState.cold(league_grid)
+  offers = league_grid.stations.flat_map(station => house_offers(station))
+  eve = Day { number: 0, demand: demand.forecast(league_grid, :mild), offers, breakdowns: [] }
+  _ = eve.run(league_grid, edit state)
+  state
 }
 
 pub fn League.role_of(self, member_id: Str) -> Role? {
@@ -40,6 +54,8 @@ pub fn League.role_of(self, member_id: Str) -> Role? {
   seat = try @seats.first_where(seat => seat.shift is some(it) and it.id == member_id)
   :shift(seat.station)
 }
+
+pub fn League.is_over(self) -> Bool { @next_day > season_days }
 
 // Requests name the day that they mean, so that a late or repeated one can't act on the day after.
 pub fn League.check_is_next(self, day: Int) {

@@ -16,12 +16,23 @@ pub fn add_routes(edit router: http.Router<Text>) {
   router.write("DELETE /leagues/:id/stations/:station/shift", remove_shift)
 }
 
-data LeagueView is Json { id: Text, name: Text, trainer: Text, standings: List<Standing> }
-data Standing { station: Text, shift: Text? }
+// There's no `next_day` once the season is over.
+data LeagueView is Json {
+  id: Text,
+  name: Text,
+  trainer: Text,
+  next_day: Int?,
+  standings: List<Standing>,
+}
+
+data Standing { station: Text, shift: Text?, earnings: Int }
 
 fn view(id: Str, league: League) -> LeagueView {
-  standings = league.seats.map(seat => Standing { station: seat.station, shift: seat.shift?.name })
-  LeagueView { id, name: league.name, trainer: league.trainer.name, standings }
+  standings = league.seats
+    .sorted_by(seat => -seat.earnings)
+    .map(it => Standing { station: it.station, shift: it.shift?.name, earnings: it.earnings })
+  next_day = if league.is_over() { none } else { some(league.next_day) }
+  LeagueView { id, name: league.name, trainer: league.trainer.name, next_day, standings }
 }
 
 data NewLeague is Json { name: LeagueName }

@@ -10,22 +10,33 @@ import server/http
 import server/members
 import server/private_rows
 import server/saved_state
-import server/verbs { Verbs }
+import server/saved_state_disk
 import ./access
 import ./accounts
+import ./briefing_routes
+import ./day_routes
 import ./league_routes
 import ./plan_routes
-import ./power/map { league_grid }
 import ./state { database }
 
 // A league's private rows can only be opened for one of its members.
-claim never uses private_rows.read_as except [access.viewer_for, access.writer_for]
+claim never uses private_rows.read_as except [
+  access.viewer_for,
+  access.writer_for,
+  state.State.rules,
+]
 
 fn add_routes(edit router: http.Router<Text>) {
+  briefing_routes.add_routes(edit router)
+  add_play_routes(edit router)
+}
+
+// A new route goes here, where the test of secrets in main.tests will find it.
+fn add_play_routes(edit router: http.Router<Text>) {
   accounts.add_routes(edit router)
   league_routes.add_routes(edit router)
   plan_routes.add_routes(edit router)
-  router.read("GET /grid", (_: http.Anyone) => http.json_of(200, league_grid))
+  day_routes.add_routes(edit router)
   router.health("/healthz", () => true)
 }
 
@@ -46,7 +57,7 @@ fn main() {
 
   // Check the settings first, since opening the data may upgrade it, and that can't be undone.
   http_config.validate(host)
-  with saved_state.Store = database.open() {
+  with saved_state.Store = saved_state_disk.open(database) {
     // Up to four cores serve requests. They share what's provided above, and each has its own
     // copy of anything that's created inside this call.
     cores.each(config.core_count(port), _ => {

@@ -3,7 +3,7 @@ import json
 import tasks
 import server/access_test { Customer }
 import server/request_search
-import server/scenarios { Reply, TestClient, anonymous, as_user, wait }
+import server/scenarios { Reply, TestClient, anonymous, as_user, kill, start, wait }
 import server/two_worlds
 import ./power/day { Offer }
 import ./power/grid { Price }
@@ -44,6 +44,21 @@ fn coal_plan(day: Int, price: Price = 30) -> Text {
 }
 
 fn Game.alder_plan(self) -> Text { "{@path}/stations/alder/plan" }
+
+fn Game.run(self, day: Int) -> Reply { @trainer.post("{@path}/days/{day}/run", "") }
+
+fn Game.alder_statement(self, day: Int) -> Reply { @ann.get("{@path}/days/{day}/statements") }
+
+fn Game.alder_total(self) -> Int {
+  league = @ann.get(@path)
+  for i in 0..4 {
+    if league.text_at("standings.{i}.station") == "alder" {
+      return league.int_at("standings.{i}.earnings")
+    }
+  }
+
+  panic("alder is in the standings")
+}
 
 test "anyone can read the grid" with scenarios {
   with_server(() => {
@@ -149,9 +164,32 @@ test "a plan is refused if it's wrong, or isn't the caller's to make" with scena
   })
 }
 
+// The next test tries every number that it's shown in every input, in pairs. A forecast has too
+// many for that to finish, so it has a test of its own.
+fn without_briefing(scenario: fn()) {
+  scenarios.run(() => {
+    serve_play_routes() catch _ { return 1 }
+    0
+  }, scenario)
+}
+
+fn serve_play_routes() {
+  with saved_state.Store = saved_state_disk.open(database) {
+    http.serve(
+      "127.0.0.1",
+      8090,
+      http.Config {},
+      sign_in,
+      http.coded_errors,
+      add_play_routes,
+      store: database.upkeep(),
+    )
+  }
+}
+
 test "a rival can't tell what Ann is charging" with scenarios {
   set_time_limit(5m)
-  two_worlds.run(with_server, worlds => {
+  two_worlds.run(without_briefing, worlds => {
     game = new_game()
     _ = worlds.secretly_either(
       owner: game.ann,
@@ -159,6 +197,93 @@ test "a rival can't tell what Ann is charging" with scenarios {
       () => game.ann.put(game.alder_plan(), coal_plan(1, price: 30)),
       () => game.ann.put(game.alder_plan(), coal_plan(1, price: 90)),
     )
+  })
+}
+
+test "the forecast gives no secret away" with scenarios {
+  with_server(() => {
+    game = new_game()
+    before = game.bo.get("{game.path}/forecast").body
+    expect game.ann.put(game.alder_plan(), coal_plan(1)).status() == 200
+    expect game.bo.get("{game.path}/forecast").body == before
+  })
+}
+
+test "a day is run from the plans, and a plan stands for the days after" with scenarios {
+  with_server(() => {
+    game = new_game()
+    _ = game.ann.put(game.alder_plan(), coal_plan(1, price: 10))
+    expect game.alder_statement(1).status() == 404
+    first = game.run(1).int_at("earnings.alder")
+    expect game.alder_statement(1).int_at("statements.0.earnings") == first
+    expect game.bo.get("{game.path}/days/1").int_at("hours.size") == 24
+
+    kill()
+    start([])
+    expect game.run(2).status() == 200
+
+    // The coal runs flat out, at 10 under the cost of its fuel, so alder comes last.
+    second = -24 * (160 * 10 + 900)
+    expect game.alder_statement(2).int_at("statements.0.earnings") == second
+    expect game.alder_total() == first + second
+    expect game.bo.get(game.path).text_at("standings.3.station") == "alder"
+  })
+}
+
+test "only the trainer runs a day, once and in order, and that closes its plans" with scenarios {
+  with_server(() => {
+    game = new_game()
+    expect game.ann.post("{game.path}/days/1/run", "").status() == 403
+    expect game.run(2).text_at("error") == "too_early"
+    expect game.run(1).status() == 200
+    expect game.run(1).text_at("error") == "too_late"
+    expect game.ann.put(game.alder_plan(), coal_plan(1)).text_at("error") == "too_late"
+  })
+}
+
+test "a shift sees its own statement, and the trainer sees them all" with scenarios {
+  with_server(() => {
+    game = new_game()
+    _ = game.run(1)
+    own = game.bo.get("{game.path}/days/1/statements")
+    expect own.int_at("statements.size") == 1 and own.text_at("statements.0.station") == "birch"
+    expect game.trainer.get("{game.path}/days/1/statements").int_at("statements.size") == 4
+  })
+}
+
+test "a plan that races two runs is either used or refused, and the day runs once" with scenarios {
+  set_time_limit(5m)
+  with_server(() => {
+    game = new_game()
+    statuses = simulate(only: [], () => tasks.map_index(3, i => {
+      if i == 0 {
+        game.ann.put(game.alder_plan(), coal_plan(1)).status()
+      } else {
+        game.run(1).status()
+      }
+    }))
+
+    expect statuses[1..].sorted() == [200, 409]
+    expect (statuses[0], game.alder_statement(1).int_at("statements.0.entries.0.offer")) is (
+      200,
+      30,
+    ) | (409, 40)
+  })
+}
+
+test "whatever fails, a day that's retried is paid once" with scenarios {
+  set_time_limit(5m)
+  with_server(() => {
+    game = new_game()
+    reply = simulate(() => game.run(1))
+    was_saved = game.alder_statement(1).status() == 200
+    if reply.end is :status(200) {
+      expect was_saved and game.alder_total() == reply.int_at("earnings.alder")
+    }
+
+    expect game.run(1).status() == if was_saved { 409 } else { 200 }
+    expect game.ann.get(game.path).int_at("next_day") == 2
+    expect game.alder_total() == game.alder_statement(1).int_at("statements.0.earnings")
   })
 }
 
@@ -174,7 +299,8 @@ test "an old session needs the password to delete the account" with scenarios {
 // The next two tests find each route by themselves. If they can't make one work, send it here.
 fn set_up_customer(name: Str) -> Customer {
   game = new_game(name)
-  expect game.ann.put(game.alder_plan(), coal_plan(1)).status() == 200
+  expect game.run(1).status() == 200
+  expect game.ann.put(game.alder_plan(), coal_plan(2)).status() == 200
   spare = sign_up("{name}cy")
   expect game.seat("cedar", "{name}cy").status() == 200
   Customer {

@@ -1,4 +1,4 @@
-// The routes by which a shift reads the forecast and commits its generators.
+// The routes by which a shift commits its generators.
 import error
 import json { Json }
 import server/http { Request, Response, SignedIn }
@@ -7,29 +7,11 @@ import server/verbs { Verbs }
 import ./access
 import ./plan { Flaw, Plan, find_flaw, house_offers }
 import ./power/day { Offer }
-import ./power/demand { Outlook }
-import ./power/map { league_grid }
 import ./state { database }
 
 pub fn add_routes(edit router: http.Router<Text>) {
-  router.read("GET /leagues/:id/forecast", show_forecast)
   router.read("GET /leagues/:id/stations/:station/plan", show)
   router.write("PUT /leagues/:id/stations/:station/plan", submit)
-}
-
-data Forecast is Json { day: Int, outlook: Outlook, total: List<Int>, towns: Map<Text, List<Int>> }
-
-fn show_forecast(caller: SignedIn<Text>, request: Request, id: Str) -> Forecast {
-  league = database.read(request, state => access.viewer_for(state, caller, id).league)
-  hours = demand.forecast(league_grid, league.outlook)
-  var towns = Map<Text, List<Int>>()
-  for i, town in league_grid.towns { towns[town.name] = hours.map(it => it[i]) }
-  Forecast {
-    day: league.next_day,
-    outlook: league.outlook,
-    total: hours.map(it => it.sum()),
-    towns,
-  }
 }
 
 // The house's plan has no day.

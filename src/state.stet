@@ -4,6 +4,7 @@ import server/saved_state { Tx }
 import server/store
 import ./league { League, Person, Role }
 import ./plan { Plan }
+import ./results { Results }
 
 const max_leagues_per_trainer = 20
 
@@ -20,8 +21,9 @@ pub type State {
   pub leagues: store.Table<Text, League, store.InMemory, LeagueIndexes> = store.Table(),
 
   // The other tables' rows are owned by their league, whose id begins their keys. Only access.stet
-  // can look inside them.
+  // and the rules can look inside them.
   pub plans: store.Table<(Text, Text), Private<Plan>> = store.Table(),  // by station
+  pub results: store.Table<(Text, Int), Private<Results>, store.OnDisk> = store.Table(),  // by day
 }
 
 pub State is store.Tables
@@ -39,9 +41,11 @@ pub fn State.set_shift(edit self, id: Str, station: Str, shift: Person?) {
 }
 
 pub fn State.remove_league(edit self, id: Str) {
-  State { leagues: _, plans: _ } = self  // A new table won't compile until it's listed here.
+  // A new table won't compile until it's listed here.
+  State { leagues: _, plans: _, results: _ } = self
   @leagues.remove(id)
   _ = @plans.remove_range(:under(id))
+  _ = @results.remove_range(:under(id))
 }
 
 // Deletes the leagues that a removed member trained, and gives their stations back to the house.
@@ -59,7 +63,7 @@ pub State is saved_state.Stored {
   keeps_members = true
 
   fn rules(before: State, after: State, edit tx: Tx) {
-    State { leagues, plans } = after  // A new table won't compile until it's listed here.
+    State { leagues, plans, results } = after  // A new table won't compile until it's listed here.
 
     by_trainer =
       leagues.all_changes(before.leagues, (_, was, now) => may_change(tx.user_id, was, now))
@@ -78,6 +82,27 @@ pub State is saved_state.Stored {
     })
 
     tx.guard_rule("only a station's shift writes its plan", by_shift)
+
+    are_final = results.all_changes(before.results, ((id, day), was, now) => {
+      if now is none { return not leagues.has(id) }
+      was is none
+        and before.leagues.get(id)?.next_day == day
+        and leagues.get(id)?.next_day == day + 1
+    })
+
+    tx.guard_rule("a day's results are saved as it's run, and never change", are_final)
+
+    paid_once = leagues.all_changes(before.leagues, (id, old_row, new_row) => {
+      (some(was), some(now)) = (old_row, new_row) else return true
+      paid = List.filled_by(now.seats.size, i => now.seats[i].earnings - was.seats[i].earnings)
+      if now.next_day == was.next_day { return paid.all(amount => amount == 0) }
+
+      stored = results.get((id, was.next_day)) else return false
+      day = stored.read(private_rows.read_as(id)) else return false
+      now.next_day == was.next_day + 1 and paid == day.statements.map(it => it.earnings)
+    })
+
+    tx.guard_rule("earnings only move by the statements of the day that's run", paid_once)
 
     tx.guard_rule(
       "a trainer has at most 20 leagues",

@@ -1,5 +1,7 @@
 // These tests break each rule in `State.rules` on purpose. The routes never do, so nothing else
 // would notice if a rule were weakened or removed.
+import random
+import ./results { play_day }
 
 // Tess trains league "0", in which Ann runs alder and Bo runs birch.
 fn sample() -> State {
@@ -11,7 +13,10 @@ fn sample() -> State {
 }
 
 fn is_allowed(user_id: Str, make_edit: fn(edit State)) -> Bool {
-  before = sample()
+  is_allowed_from(sample(), user_id, make_edit)
+}
+
+fn is_allowed_from(before: State, user_id: Str, make_edit: fn(edit State)) -> Bool {
   var after = copy before, tx = saved_state.fake_tx(user_id, Moment.epoch())
   make_edit(edit after)
   saved_state.run_rules(before, after, edit tx)
@@ -53,6 +58,36 @@ test "only a station's shift writes its plan" {
   for name in ["ann", "bo", "tess", "cy"] {
     expect is_allowed(name, state => state.plans.put(("0", "alder"), copy row)) == (name == "ann")
   }
+}
+
+// Runs league "0"'s first day, and pays alder `bonus` more than its statement says.
+fn run_day(edit state: State, bonus: Int = 0) {
+  var league = state.leagues.get("0") else panic("it's in the sample"), rng = random.new(1)
+  state.results.put(("0", 1), Private("0", play_day(edit league, [], edit rng)))
+  league.seats[0].earnings += bonus
+  state.leagues.put("0", league)
+}
+
+test "earnings only move by the statements of the day that's run" {
+  expect is_allowed("tess", state => run_day(edit state))
+  expect not is_allowed("tess", state => run_day(edit state, bonus: 1))
+  expect not is_allowed(
+    "tess",
+    state => _ = state.leagues.update("0", it => it.seats[0].earnings += 1),
+  )
+  expect not is_allowed("tess", state => _ = state.leagues.update("0", it => it.next_day += 1))
+}
+
+test "a day's results are saved as it's run, and never change" {
+  var played = sample()
+  run_day(edit played)
+  blank = Private("0", Results { hours: [], statements: [] })
+  for day in [1, 2] {
+    expect not is_allowed_from(played, "tess", state => state.results.put(("0", day), copy blank))
+  }
+
+  expect not is_allowed_from(played, "tess", state => state.results.remove(("0", 1)))
+  expect is_allowed_from(played, "tess", state => state.remove_league("0"))
 }
 
 test "a removed member's leagues are deleted, and their stations go back to the house" {

@@ -1,0 +1,61 @@
+// The routes that run a day and show its results.
+import json { Json }
+import random
+import server/http { Request, Response, SignedIn }
+import server/private_rows { Private }
+import server/verbs { Verbs }
+import ./access
+import ./plan { house_offers }
+import ./power/report { HourReport }
+import ./power/statement { Statement }
+import ./results { play_day }
+import ./state { database }
+
+pub fn add_routes(edit router: http.Router<Text>) {
+  router.write("POST /leagues/:id/days/:day/run", run)
+  router.read("GET /leagues/:id/days/:day", show_report)
+  router.read("GET /leagues/:id/days/:day/statements", show_statements)
+}
+
+data Summary is Json { day: Int, demand: Int, unserved: Int, earnings: Map<Text, Int> }
+
+fn run(caller: SignedIn<Text>, request: Request, id: Str, day: Int) -> Response {
+  database.write(request, caller, (state, tx) => {
+    viewer = access.writer_for(state, tx, id)
+    viewer.permit(:train)
+    viewer.league.check_is_next(day)
+
+    var league = copy viewer.league, rng = random.new(Random.below(Int.max_value()))
+    offers = league.seats.flat_map(
+      seat => viewer.plan(state, seat.station)?.offers else house_offers(seat.station)
+    )
+    results = play_day(edit league, offers, edit rng)
+    summary = Summary {
+      day,
+      demand: results.hours.sum(it => it.demand),
+      unserved: results.hours.sum(it => it.unserved),
+      earnings: Map.of(results.statements, it => (it.station, it.earnings)),
+    }
+
+    state.leagues.put(id, league)
+    state.results.insert((id, day), Private(id, results))
+    http.json_of(200, summary)
+  })
+}
+
+data DayReport is Json { day: Int, hours: List<HourReport> }
+
+fn show_report(caller: SignedIn<Text>, request: Request, id: Str, day: Int) -> DayReport {
+  database.read(request, state => DayReport {
+    day,
+    hours: access.viewer_for(state, caller, id).hours(state, day),
+  })
+}
+
+data DayStatements is Json { day: Int, statements: List<Statement> }
+
+fn show_statements(caller: SignedIn<Text>, request: Request, id: Str, day: Int) -> DayStatements {
+  statements =
+    database.read(request, state => access.viewer_for(state, caller, id).statements(state, day))
+  DayStatements { day, statements }
+}
