@@ -8,7 +8,7 @@ import ./plan { Plan }
 import ./power/report { HourReport }
 import ./power/statement { Statement }
 import ./results { Results }
-import ./state { State }
+import ./state { PendingBreakdown, State }
 
 // A member of a league, with that league as it was when they asked.
 pub check Viewer { pub readonly league: League, role: Role, reader: Reader }
@@ -57,6 +57,15 @@ pub fn Viewer.plan(self, state: State, station: Str) -> Plan? {
   _ = @seat(station)
   @permit(:oversee(station))
   @open(try state.plans.get((@reader.owner, station)))
+}
+
+// The breakdowns that are still to come, with their ids.
+pub fn Viewer.breakdowns(self, state: State) -> List<(Text, PendingBreakdown)> {
+  claim succeeds == (@role is :trainer)
+
+  @permit(:train)
+  rows = state.breakdowns.all().under(@reader.owner).to_list()
+  rows.map((((_, id), stored)) => (id, @open(stored)))
 }
 
 pub fn Viewer.hours(self, state: State, day: Int) -> List<HourReport> { @results(state, day).hours }

@@ -6,6 +6,7 @@ import server/private_rows { Private }
 import server/verbs { Verbs }
 import ./access
 import ./plan { house_offers }
+import ./power/day { Breakdown }
 import ./power/report { HourReport }
 import ./power/statement { Statement }
 import ./results { play_day }
@@ -29,7 +30,14 @@ fn run(caller: SignedIn<Text>, request: Request, id: Str, day: Int) -> Response 
     offers = league.seats.flat_map(
       seat => viewer.plan(state, seat.station)?.offers else house_offers(seat.station)
     )
-    results = play_day(edit league, offers, edit rng)
+    var breakdowns = List<Breakdown>()
+    for (breakdown_id, pending) in viewer.breakdowns(state) {
+      if pending.day != day { continue }
+      breakdowns.push(pending.breakdown)
+      state.breakdowns.remove((id, breakdown_id))
+    }
+
+    results = play_day(edit league, offers, breakdowns, edit rng)
     summary = Summary {
       day,
       demand: results.hours.sum(it => it.demand),

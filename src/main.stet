@@ -13,6 +13,7 @@ import server/saved_state
 import server/saved_state_disk
 import ./access
 import ./accounts
+import ./breakdown_routes
 import ./briefing_routes
 import ./day_routes
 import ./league_routes
@@ -36,6 +37,7 @@ fn add_play_routes(edit router: http.Router<Text>) {
   accounts.add_routes(edit router)
   league_routes.add_routes(edit router)
   plan_routes.add_routes(edit router)
+  breakdown_routes.add_routes(edit router)
   day_routes.add_routes(edit router)
   router.health("/healthz", () => true)
 }

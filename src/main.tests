@@ -5,7 +5,7 @@ import server/access_test { Customer }
 import server/request_search
 import server/scenarios { Reply, TestClient, anonymous, as_user, kill, start, wait }
 import server/two_worlds
-import ./power/day { Offer }
+import ./power/day { Breakdown, Offer }
 import ./power/grid { Price }
 
 fn with_server(scenario: fn()) { scenarios.run(main, scenario) }
@@ -44,6 +44,12 @@ fn coal_plan(day: Int, price: Price = 30) -> Text {
 }
 
 fn Game.alder_plan(self) -> Text { "{@path}/stations/alder/plan" }
+
+// Breaks something from noon until two o'clock.
+fn Game.break_down(self, day: Int, equipment: Str) -> Reply {
+  body = json.encode(Breakdown { equipment, from_hour: 12, until_hour: 14 })
+  @trainer.post("{@path}/days/{day}/breakdowns", body)
+}
 
 fn Game.run(self, day: Int) -> Reply { @trainer.post("{@path}/days/{day}/run", "") }
 
@@ -187,15 +193,18 @@ fn serve_play_routes() {
   }
 }
 
-test "a rival can't tell what Ann is charging" with scenarios {
+test "a rival can't tell what Ann is charging, or what's going to break" with scenarios {
   set_time_limit(5m)
   two_worlds.run(without_briefing, worlds => {
     game = new_game()
     _ = worlds.secretly_either(
-      owner: game.ann,
+      owner: game.trainer,
       outsiders: [game.bo, anonymous()],
       () => game.ann.put(game.alder_plan(), coal_plan(1, price: 30)),
-      () => game.ann.put(game.alder_plan(), coal_plan(1, price: 90)),
+      () => {
+        _ = game.break_down(1, "birch-coal")
+        game.ann.put(game.alder_plan(), coal_plan(1, price: 90))
+      },
     )
   })
 }
@@ -205,6 +214,7 @@ test "the forecast gives no secret away" with scenarios {
     game = new_game()
     before = game.bo.get("{game.path}/forecast").body
     expect game.ann.put(game.alder_plan(), coal_plan(1)).status() == 200
+    expect game.break_down(1, "birch-coal").status() == 201
     expect game.bo.get("{game.path}/forecast").body == before
   })
 }
@@ -287,6 +297,39 @@ test "whatever fails, a day that's retried is paid once" with scenarios {
   })
 }
 
+test "a breakdown happens on its own day, unless it's withdrawn" with scenarios {
+  with_server(() => {
+    game = new_game()
+    _ = game.break_down(1, "alder-coal")
+    _ = game.break_down(1, "midvale-kingsbury")
+    _ = game.break_down(2, "birch-coal")
+    mistake = game.break_down(1, "cedar-coal").text_at("id")
+    expect game.ann.delete("{game.path}/breakdowns/{mistake}").status() == 403
+    expect game.trainer.delete("{game.path}/breakdowns/{mistake}").status() == 204
+    expect game.run(1).status() == 200
+
+    report = game.bo.get("{game.path}/days/1")
+    expect report.json_at("hours.12.broken") == `["alder-coal","midvale-kingsbury"]`
+    expect report.text_at("hours.12.lines.4.state") == "out"
+    expect report.json_at("hours.14.broken") == "[]"
+    coal_at_noon = "statements.0.entries.36"
+    expect game.alder_statement(1).text_at("{coal_at_noon}.turn_downs.0.reason") == "breakdown"
+    expect game.trainer.get("{game.path}/breakdowns").int_at("breakdowns.size") == 1
+  })
+}
+
+test "a breakdown needs the trainer, real equipment and a day that's to come" with scenarios {
+  with_server(() => {
+    game = new_game()
+    _ = game.run(1)
+    expect game.break_down(1, "alder-coal").text_at("error") == "too_late"
+    expect game.break_down(366, "alder-coal").text_at("error") == "no_such_day"
+    expect game.break_down(2, "alder").text_at("error") == "no_such_equipment"
+    sabotage = game.bo.post("{game.path}/days/2/breakdowns", `{"equipment":"alder-coal"}`)
+    expect sabotage.status() == 403 and game.bo.get("{game.path}/breakdowns").status() == 403
+  })
+}
+
 test "an old session needs the password to delete the account" with scenarios {
   with_server(() => {
     ann = sign_up("ann")
@@ -301,6 +344,7 @@ fn set_up_customer(name: Str) -> Customer {
   game = new_game(name)
   expect game.run(1).status() == 200
   expect game.ann.put(game.alder_plan(), coal_plan(2)).status() == 200
+  expect game.break_down(3, "alder-coal").status() == 201
   spare = sign_up("{name}cy")
   expect game.seat("cedar", "{name}cy").status() == 200
   Customer {

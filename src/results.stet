@@ -1,7 +1,7 @@
 // Playing a league's next day, and what's kept of it.
 import random { Rng }
 import ./league { League }
-import ./power/day { Day, Offer }
+import ./power/day { Breakdown, Day, Offer }
 import ./power/demand
 import ./power/map { league_grid }
 import ./power/report { HourReport }
@@ -11,10 +11,15 @@ import ./power/statement { Statement }
 pub data Results { hours: List<HourReport>, statements: List<Statement> }
 
 // The real demand is only drawn now, so nobody could have known it when they planned.
-pub fn play_day(edit league: League, offers: [Offer], edit rng: Rng) -> Results {
+pub fn play_day(
+  edit league: League,
+  offers: [Offer],
+  breakdowns: [Breakdown],
+  edit rng: Rng,
+) -> Results {
   expected = demand.forecast(league_grid, league.outlook)
   actual = demand.draw_actual(expected, league.grid_state.demand, edit rng)
-  today = Day { number: league.next_day, demand: actual, offers, breakdowns: [] }
+  today = Day { number: league.next_day, demand: actual, offers, breakdowns }
   hours = today.run(league_grid, edit league.grid_state)
 
   statements = league.seats.map(seat => Statement(league_grid, seat.station, hours))

@@ -4,9 +4,13 @@ import server/saved_state { Tx }
 import server/store
 import ./league { League, Person, Role }
 import ./plan { Plan }
+import ./power/day { Breakdown }
 import ./results { Results }
 
 const max_leagues_per_trainer = 20
+const max_pending_breakdowns = 200
+
+pub data PendingBreakdown { day: Int, breakdown: Breakdown }
 
 pub data LeagueIndexes { trainer: store.Index<Text>, member: store.Index<Text> }
 
@@ -23,6 +27,7 @@ pub type State {
   // The other tables' rows are owned by their league, whose id begins their keys. Only access.stet
   // and the rules can look inside them.
   pub plans: store.Table<(Text, Text), Private<Plan>> = store.Table(),  // by station
+  pub breakdowns: store.Table<(Text, Text), Private<PendingBreakdown>> = store.Table(),  // by id
   pub results: store.Table<(Text, Int), Private<Results>, store.OnDisk> = store.Table(),  // by day
 }
 
@@ -42,9 +47,10 @@ pub fn State.set_shift(edit self, id: Str, station: Str, shift: Person?) {
 
 pub fn State.remove_league(edit self, id: Str) {
   // A new table won't compile until it's listed here.
-  State { leagues: _, plans: _, results: _ } = self
+  State { leagues: _, plans: _, breakdowns: _, results: _ } = self
   @leagues.remove(id)
   _ = @plans.remove_range(:under(id))
+  _ = @breakdowns.remove_range(:under(id))
   _ = @results.remove_range(:under(id))
 }
 
@@ -63,7 +69,8 @@ pub State is saved_state.Stored {
   keeps_members = true
 
   fn rules(before: State, after: State, edit tx: Tx) {
-    State { leagues, plans, results } = after  // A new table won't compile until it's listed here.
+    // A new table won't compile until it's listed here.
+    State { leagues, plans, breakdowns, results } = after
 
     by_trainer =
       leagues.all_changes(before.leagues, (_, was, now) => may_change(tx.user_id, was, now))
@@ -82,6 +89,22 @@ pub State is saved_state.Stored {
     })
 
     tx.guard_rule("only a station's shift writes its plan", by_shift)
+
+    own_breakdowns = breakdowns.all_changes(before.breakdowns, ((id, _), _, _) => {
+      before.role(id, tx.user_id) == :trainer
+    })
+
+    tx.guard_rule("only its trainer changes a league's breakdowns", own_breakdowns)
+
+    few_breakdowns = breakdowns.all_changes(before.breakdowns, ((id, _), _, _) => {
+      breakdowns.count_under(id) <= max_pending_breakdowns
+    })
+
+    tx.guard_rule(
+      "a league has at most 200 breakdowns to come",
+      few_breakdowns,
+      message: "This league has too many breakdowns to come.",
+    )
 
     are_final = results.all_changes(before.results, ((id, day), was, now) => {
       if now is none { return not leagues.has(id) }

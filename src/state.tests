@@ -60,10 +60,21 @@ test "only a station's shift writes its plan" {
   }
 }
 
+fn add_breakdowns(edit state: State, count: Int) {
+  pending = PendingBreakdown { day: 1, breakdown: Breakdown { equipment: "alder-coal" } }
+  for i in 0..count { state.breakdowns.insert(("0", "{i}"), Private("0", pending)) }
+}
+
+test "only its trainer adds breakdowns to a league, and at most 200" {
+  expect is_allowed("tess", state => add_breakdowns(edit state, 200))
+  expect not is_allowed("tess", state => add_breakdowns(edit state, 201))
+  expect not is_allowed("ann", state => add_breakdowns(edit state, 1))
+}
+
 // Runs league "0"'s first day, and pays alder `bonus` more than its statement says.
 fn run_day(edit state: State, bonus: Int = 0) {
   var league = state.leagues.get("0") else panic("it's in the sample"), rng = random.new(1)
-  state.results.put(("0", 1), Private("0", play_day(edit league, [], edit rng)))
+  state.results.put(("0", 1), Private("0", play_day(edit league, [], [], edit rng)))
   league.seats[0].earnings += bonus
   state.leagues.put("0", league)
 }
@@ -88,6 +99,15 @@ test "a day's results are saved as it's run, and never change" {
 
   expect not is_allowed_from(played, "tess", state => state.results.remove(("0", 1)))
   expect is_allowed_from(played, "tess", state => state.remove_league("0"))
+}
+
+test "a removed league leaves nothing behind" {
+  var state = sample()
+  run_day(edit state)
+  add_breakdowns(edit state, 1)
+  state.plans.put(("0", "alder"), Private("0", Plan { day: 1, offers: [] }))
+  state.remove_league("0")
+  expect state.plans.size() + state.breakdowns.size() + state.results.size() == 0
 }
 
 test "a removed member's leagues are deleted, and their stations go back to the house" {

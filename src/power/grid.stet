@@ -51,3 +51,8 @@ pub fn Grid.town_index(self, name: Str) -> Size {
 pub fn Grid.line_names(self, positions: [Size]) -> List<Text> {
   Set.of(positions).keys().sorted().map(at => copy @lines[at].name)
 }
+
+// The names of everything that can break down.
+pub fn Grid.equipment(self) -> List<Text> {
+  @lines.map(it => it.name) + @generators.map(it => it.name)
+}

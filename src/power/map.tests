@@ -7,6 +7,6 @@ test "the grid only names its own towns and stations" {
 }
 
 test "no two pieces of equipment share a name" {
-  names = league_grid.lines.map(it => it.name) + league_grid.generators.map(it => it.name)
+  names = league_grid.equipment()
   expect Set.of(names).size == names.size
 }

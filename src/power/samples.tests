@@ -88,9 +88,8 @@ fn random_days(grid: Grid, edit rng: Rng) -> List<Day> {
 }
 
 fn random_breakdowns(grid: Grid, edit rng: Rng) -> List<Breakdown> {
-  names = grid.lines.map(it => it.name) + grid.generators.map(it => it.name)
   chance = F64(rng.below(3)) * 0.2
-  chosen = names.filter(_ => rng.chance(chance))
+  chosen = grid.equipment().filter(_ => rng.chance(chance))
   chosen.map(equipment => {
     from_hour = rng.below(24)
     Breakdown { equipment, from_hour, until_hour: rng.between(from_hour + 1, 24) }
