@@ -1,4 +1,5 @@
 // Signing up, logging in and leaving.
+import error
 import server/account
 import server/http { Anyone, NoLimit, Request, Response, SignedIn }
 import server/members
@@ -33,6 +34,11 @@ fn log_out(caller: SignedIn<Text>, request: Request) -> Response {
 
 // Ten minutes after logging in, a member has to send their password to do this.
 fn leave(caller: SignedIn<Text>, request: Request) -> Response {
+  // A member's data is removed in one change, and twenty full seasons would hold up every writer.
+  if database.state().leagues.count_by(it => it.trainer, caller.id) > 0 {
+    fail error.conflict("delete the leagues that you train first", code: "trains_leagues")
+  }
+
   password = account.password_if_sent(request)
   members.delete_account(request, caller, password, database, password_grace: 600s)
 }

@@ -330,6 +330,20 @@ test "a breakdown needs the trainer, real equipment and a day that's to come" wi
   })
 }
 
+test "a shift may delete its account at once, but a trainer ends their leagues first"
+    with scenarios {
+  with_server(() => {
+    Game { path, trainer, ann, .. } = new_game()
+    expect ann.delete("/me").status() == 204
+    wait(1m)
+    expect not trainer.get(path).body.contains(`"ann"`)
+
+    expect trainer.delete("/me").text_at("error") == "trains_leagues"
+    expect trainer.delete(path).status() == 204
+    expect trainer.delete("/me").status() == 204
+  })
+}
+
 test "an old session needs the password to delete the account" with scenarios {
   with_server(() => {
     ann = sign_up("ann")
