@@ -206,6 +206,10 @@ test "a rival can't tell what Ann is charging, or what's going to break" with sc
         game.ann.put(game.alder_plan(), coal_plan(1, price: 90))
       },
     )
+
+    for outsider in [game.bo, anonymous()] {
+      _ = outsider.post("{game.path}/days/1/breakdowns", `{"equipment":"birch-coal"}`)
+    }
   })
 }
 
