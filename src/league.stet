@@ -8,6 +8,9 @@ import ./power/map { league_grid }
 
 pub const season_days = 365
 
+// The day that the shifts are planning, or one past the last once the season is over.
+pub type NextDay = Int where 1 <= it <= season_days + 1
+
 pub type LeagueName = Text
   where 1 <= it.char_count() <= 80 and not it.is_blank(),
     "must have 1 to 80 characters, and not be blank"
@@ -21,7 +24,7 @@ pub data League {
   name: LeagueName,
   trainer: Person,
   seats: List<Seat>,
-  next_day: Int = 1,  // The day that the shifts are planning.
+  next_day: NextDay = 1,
   outlook: Outlook = :mild,
   grid_state: GridState,
 }
