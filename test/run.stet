@@ -1,13 +1,29 @@
-// Tries the built server, with real sockets and files.
+// Plays a whole season on the built server, with the longest plan and the most breakdowns that it
+// allows. Then it kills the server, and checks the rules against what was saved.
 import exec
 import json { Json }
 import settings
 import unix
 import web
 
-data Login is Json { name: Text, password: Text }
+const season_days = 365
+const max_breakdowns = 200
+
 data Joined is Json { token: Text }
-data League is Json { id: Text }
+data Created is Json { id: Text }
+data Named { name: Text }
+data Generator { name: Text, station: Text, ramp: Int }
+data Grid is Json { lines: List<Named>, generators: List<Generator> }
+data Offer { generator: Text, price: Int, from_hour: Int, until_hour: Int }
+data Plan is Json { day: Int, offers: List<Offer> }
+data Breakdown is Json { equipment: Text, from_hour: Int }
+data Hour { demand: Int, unserved: Int, broken: List<Text> }
+data Report is Json { hours: List<Hour> }
+data Entry { hour: Int, generator: Text, output: Int }
+data Statement { earnings: Int, entries: List<Entry> }
+data Statements is Json { statements: List<Statement> }
+data Standing { earnings: Int }
+data League is Json { standings: List<Standing> }
 
 // Starts the server, and waits until it says that it's ready.
 fn start() -> exec.Child {
@@ -18,13 +34,90 @@ fn start() -> exec.Child {
   server
 }
 
-fn main() {
+fn sign_up(name: Str) -> web.Client {
   url = settings.url("URL") else panic("URL isn't set")
-  var api = web.Client { site: web.site(url) }, server = start()
-  login = Login { name: "ann", password: "a long password" }
-  token = api.post_json<Joined>("/join", json.encode(login)).token
-  api.auth = web.bearer_from_secret(copy token, url)
-  _ = api.post_json<League>("/leagues", `{"name":"Winter"}`)
+  var api = web.Client { site: web.site(url) }
+  login = json.object().put("name", name).put("password", "a long password").finish()
+  api.auth = web.bearer_from_secret(api.post_json<Joined>("/join", login).token, url)
+  api
+}
+
+// Seats Ann at alder, where she asks a new price for each generator in each hour.
+fn submit_longest_plan(trainer: web.Client, id: Str, grid: Grid) {
+  ann = sign_up("ann")
+  seat = web.Request { method: "PUT", body: :json(`{"name":"ann"}`) }
+  _ = trainer.request("/leagues/{id}/stations/alder/shift", seat)
+
+  var offers = List<Offer>()
+  for generator in grid.generators.filter(it => it.station == "alder") {
+    for hour in 0..24 {
+      offers.push(Offer {
+        generator: generator.name,
+        price: hour * 37 % 121,
+        from_hour: hour,
+        until_hour: hour + 1,
+      })
+    }
+  }
+
+  plan = json.encode(Plan { day: 1, offers })
+  _ = ann.request("/leagues/{id}/stations/alder/plan", web.Request {
+    method: "PUT",
+    body: :json(plan),
+  })
+}
+
+// Breaks eight things on each of the first days.
+fn add_most_breakdowns(trainer: web.Client, id: Str, grid: Grid) {
+  names = grid.lines.map(it => it.name) + grid.generators.map(it => it.name)
+  for i in 0..max_breakdowns {
+    body = json.encode(Breakdown { equipment: names[i % names.size], from_hour: i * 7 % 23 })
+    _ = trainer.post_json<Created>("/leagues/{id}/days/{1 + i / 8}/breakdowns", body)
+  }
+}
+
+fn audit_season(trainer: web.Client, id: Str, grid: Grid) {
+  var last_outputs = Map<Text, Int>(), earned = 0
+  for day in 1..=season_days {
+    hours = trainer.get_json<Report>("/leagues/{id}/days/{day}").hours
+    statements = trainer.get_json<Statements>("/leagues/{id}/days/{day}/statements").statements
+    entries = statements.flat_map(it => it.entries)
+    earned += statements.sum(it => it.earnings)
+    for at, hour in hours {
+      generated = entries.filter(it => it.hour == at).sum(it => it.output)
+      if generated + hour.unserved != hour.demand { panic("an hour doesn't balance") }
+    }
+
+    for generator in grid.generators {
+      for entry in entries.filter(it => it.generator == generator.name) {
+        is_excused = entry.output == 0 and not hours[entry.hour].broken.is_empty()
+        if last_outputs.get(generator.name) is some(last) and not is_excused {
+          if (entry.output - last).abs() > generator.ramp { panic("a generator ramped too fast") }
+        }
+
+        last_outputs[generator.name] = entry.output
+      }
+    }
+  }
+
+  standings = trainer.get_json<League>("/leagues/{id}").standings
+  if standings.sum(it => it.earnings) != earned { panic("the standings don't match the days") }
+}
+
+fn main() {
+  var server = start()
+  trainer = sign_up("tess")
+  grid = trainer.get_json<Grid>("/grid")
+  id = trainer.post_json<Created>("/leagues", `{"name":"Winter"}`).id
+  submit_longest_plan(trainer, id, grid)
+  add_most_breakdowns(trainer, id, grid)
+
+  for day in 1..=season_days { _ = trainer.post("/leagues/{id}/days/{day}/run", :empty) }
+
+  _ = exec.stop(server, :kill, 0s)
+  server = start()
+  audit_season(trainer, id, grid)
+  _ = trainer.request("/leagues/{id}", web.Request { method: "DELETE" })
 
   // On Windows, :term is a kill.
   stopped = exec.stop(server, :term, 10s)
