@@ -12,6 +12,7 @@ pub data Unit {
   before: Machine,
   offer: Price?,
   fault: Fault? = none,
+  must_ease: Bool = false,
 } where before.output() <= generator.capacity
 
 pub type Fault = broken | tripped
@@ -20,7 +21,7 @@ pub fn Unit.status(self) -> Status {
   match @fault {
     some(:broken) => :broken
     some(:tripped) => :tripped
-    none => @before.status(@generator, @offer is not none)
+    none => @before.status(@generator, @offer is not none, @must_ease)
   }
 }
 
@@ -48,7 +49,13 @@ pub fn Run.after(self) -> Machine {
   claim @unit.fault is not none or limits_allow(@unit.generator, @unit.before, result)
   claim if @unit.fault is not none { result is :cold }
 
-  proof windows_are_safe(@unit.generator, @unit.before, @unit.offer is not none, @output)
+  proof windows_are_safe(
+    @unit.generator,
+    @unit.before,
+    @unit.offer is not none,
+    @unit.must_ease,
+    @output,
+  )
   @unit.before.after(@unit.status(), @output)
 }
 
@@ -72,11 +79,17 @@ pub fn Balance.rank_of(self, generator: Generator) -> Size {
 // The towns of one island, and the lines that they may use.
 pub data Area { loads: List<Load>, network: Network }
 
-// `units` are the area's generators, in merit order. If they can't all turn down far enough, those
-// that have to keep generating are taken in that order, and any that doesn't fit is tripped.
+// `units` are the area's generators, in merit order.
 pub fn Area.balance(self, units: [Unit]) -> Balance {
   if @try_balance(units) is some(balance) { return balance }
 
+  // A generator whose plan has ended may have been pushing against another's flow on a line.
+  eased = units.map(unit => Unit { ..unit, must_ease: true })
+  @try_balance(eased) else @balance_with_trips(eased)
+}
+
+// Those that have to keep generating are taken in merit order, and any that doesn't fit is tripped.
+fn Area.balance_with_trips(self, units: [Unit]) -> Balance {
   var kept =
     units.map(unit => if unit.window().floor > 0 { Unit { ..unit, fault: :tripped } } else { unit })
   for i, unit in units {

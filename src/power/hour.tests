@@ -43,3 +43,19 @@ test "equal offers can be taken in either order" {
   expect next(running_at(60, 240), tied) == running_at(120, 180)
   expect next(running_at(60, 240), Conditions { ..tied, reverses_ties: true }) == running_at(0, 300)
 }
+
+// The flows from a and b cancel on a-b. Alone, a's floor of 240 MW would put 80 MW on it.
+test "a generator is stopped slowly if its leaving would overload a line" {
+  var tight = triangle(1000, [generator_at("a", ramp: 60), generator_at("b")])
+  tight.lines[0].limit = 50
+  var state = GridState { ..running_at(300, 300), demand: [0, 0, 600] }
+  b_has_ended = Conditions { ..conditions(), demand: [0, 0, 600], offers: [10, none] }
+  outputs = List.filled_by(8, _ => {
+    state = run(tight, state, b_has_ended).state_after(tight)
+    (Int(state.machines[0].output()), Int(state.machines[1].output()))
+  })
+
+  expect outputs
+    == [(300, 240), (300, 192), (300, 153), (272, 122), (247, 97), (227, 77), (211, 61), (198, 48)]
+  expect run(tight, state, b_has_ended).state_after(tight).machines == [:warm(150), :cold]
+}

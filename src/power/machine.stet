@@ -4,9 +4,15 @@ import ./grid { Generator, Megawatts }
 // A generator's state at the end of an hour.
 pub type Machine = cold | warming(hours: Size) | warm(output: Megawatts)
 
-// What a generator does in an hour. One that's `stopping` is outside its plan, and ramping down as
-// fast as it can. One is `tripped` when a breakdown elsewhere leaves its output nowhere to go.
-pub type Status = off | warming | running | stopping | broken | tripped
+// What a generator does in an hour.
+pub type Status =
+  | off
+  | warming
+  | running
+  | stopping  // It's outside its plan, and ramping down as fast as it can.
+  | easing    // It's outside its plan, but the lines need it to come down slowly.
+  | broken
+  | tripped  // A breakdown elsewhere left its output with nowhere to go.
 
 // The outputs that a generator can reach in an hour.
 pub data Window { floor: Megawatts, ceiling: Megawatts } where floor <= ceiling
@@ -15,9 +21,15 @@ pub fn Machine.output(self) -> Megawatts {
   if self is :warm(output) { output } else { 0 }
 }
 
-pub fn Machine.status(self, generator: Generator, is_planned: Bool) -> Status {
+pub fn Machine.status(
+  self,
+  generator: Generator,
+  is_planned: Bool,
+  must_ease: Bool = false,
+) -> Status {
   claim result is not (:broken | :tripped)
 
+  if not is_planned and must_ease and @output() > 0 { return :easing }
   if not is_planned {
     return if @output() > generator.ramp { :stopping } else { :off }
   }
@@ -30,6 +42,7 @@ pub fn Machine.window(self, generator: Generator, status: Status) -> Window {
   match status {
     :running => Window { floor, ceiling: min(@output() + generator.ramp, generator.capacity) }
     :stopping => Window { floor, ceiling: floor }
+    :easing => Window { floor, ceiling: @output() * 4 / 5 }
     :off | :warming | :broken | :tripped => Window { floor: 0, ceiling: 0 }
   }
 }
@@ -37,6 +50,7 @@ pub fn Machine.window(self, generator: Generator, status: Status) -> Window {
 pub fn Machine.after(self, status: Status, output: Megawatts) -> Machine {
   match status {
     :running | :stopping => :warm(output)
+    :easing => if output > 0 { :warm(output) } else { :cold }
     :warming => :warming(@hours_warmed() + 1)
     :off | :broken | :tripped => :cold
   }
@@ -67,11 +81,12 @@ pub proof fn windows_are_safe(
   generator: Generator,
   machine: Machine,
   is_planned: Bool,
+  must_ease: Bool,
   output: Megawatts,
 ) {
   require machine.output() <= generator.capacity
 
-  spec status = machine.status(generator, is_planned)
+  spec status = machine.status(generator, is_planned, must_ease)
   spec window = machine.window(generator, status)
   claim if window.floor <= output <= window.ceiling {
     limits_allow(generator, machine, machine.after(status, output))

@@ -73,7 +73,10 @@ fn Entry.new(grid: Grid, generator: Generator, at: Int, done: Hour) -> Entry {
 // then charge the highest price all the way down.
 fn rate_for(run: Run, going: Price?) -> Price {
   claim result <= run.unit.price()
-  claim if run.output > run.unit.window().floor { run.unit.offer == result }
+  claim if run.output > run.unit.window().floor {
+    result == (run.unit.offer else run.unit.generator.fuel_cost)
+  }
+
   claim if 0 < run.output <= run.unit.window().floor {
     result <= (going else run.unit.generator.fuel_cost)
   }

@@ -44,7 +44,7 @@ fn why_unwanted(balance: Balance, rank: Size) -> Reason {
   match balance.runs[rank].unit.status() {
     :broken => :breakdown
     :tripped => :tripped
-    :stopping | :off => :plan_ended
+    :stopping | :easing | :off => :plan_ended
     :warming => panic("a generator that's warming had no output to lose")
     :running => where_it_went(balance, rank)
   }
