@@ -22,3 +22,26 @@
 5. I'm given the reason for every megawatt that I'm told to turn down.
 6. A day is run once and paid once, and its results never change.
 7. No rival sees or changes my plan, and no shift knows of a breakdown or the real demand in advance.
+
+## Other rules
+- A shift is one account. Any trainer may seat any member by name, and that member may leave. Nobody
+  has two roles in one league.
+- A plan stands for later days until it's replaced, or its shift leaves.
+- A station with no plan follows the house's: everything warm all day, at its fuel cost plus 20.
+- Earnings and past statements belong to the station, so a new shift inherits them.
+- A league's first day is mild, and follows a day that the house ran, so every generator is warm.
+  Later outlooks are drawn at random.
+- The real demand is drawn as the day is run, and is within about 10% of the forecast.
+- Equal prices are taken in the order of the grid's generators on odd days, and in reverse on even.
+- Output that's only taken because a generator can't fall faster is paid no more than the dearest
+  offer that was chosen on its part of the grid in that hour, or its fuel cost if none was.
+- Output outside a plan is paid its fuel cost at most. Nothing is paid for being turned down, and
+  nobody is fined for a cut.
+- If a generator's stopping would overload a line beyond relief, it's `easing`: it stays on, and
+  falls by at least a fifth each hour.
+- A generator that broke or tripped is cold. If its plan still offers it, it pays for another start
+  and warms up again.
+- A repaired line stays `out` for as long as switching it back in would trip a generator.
+- In a shortage, towns are cut in the grid's order, largest first, as far as the lines allow.
+- A season has 365 days. A trainer has at most 20 leagues, each with at most 200 breakdowns to come.
+- A trainer has to delete their leagues before their account.
