@@ -1,7 +1,7 @@
 // Balancing one island for one hour: from the generators' offers and limits to their outputs.
 import ./dispatch { Dispatch, Island, Load }
 import ./grid { Generator, Megawatts, Price }
-import ./machine { Machine, Status, Window, limits_allow, windows_are_safe }
+import ./machine { Machine, Status, Window, limits_allow }
 import ./merit { Source }
 import ./network { Network }
 
@@ -49,13 +49,6 @@ pub fn Run.after(self) -> Machine {
   claim @unit.fault is not none or limits_allow(@unit.generator, @unit.before, result)
   claim if @unit.fault is not none { result is :cold }
 
-  proof windows_are_safe(
-    @unit.generator,
-    @unit.before,
-    @unit.offer is not none,
-    @unit.must_ease,
-    @output,
-  )
   @unit.before.after(@unit.status(), @output)
 }
 

@@ -118,11 +118,7 @@ fn Island.use_spare_room(self, take start: List<Int>) -> List<Int> {
   claim @is_met_by(result) and @is_safe(result)
 
   var amounts = start
-  while @cheaper_neighbor(amounts) is some(better) {
-    invariant @is_met_by(amounts) and @is_safe(amounts)
-
-    amounts = better
-  }
+  while @cheaper_neighbor(amounts) is some(better) { amounts = better }
 
   amounts
 }

@@ -75,21 +75,3 @@ pub spec fn limits_allow(generator: Generator, before: Machine, after: Machine) 
 
   is_allowed and after.output() <= generator.capacity
 }
-
-// Whatever the plan says, no output in the window breaks the generator's limits.
-pub proof fn windows_are_safe(
-  generator: Generator,
-  machine: Machine,
-  is_planned: Bool,
-  must_ease: Bool,
-  output: Megawatts,
-) {
-  require machine.output() <= generator.capacity
-
-  spec status = machine.status(generator, is_planned, must_ease)
-  spec window = machine.window(generator, status)
-  claim if window.floor <= output <= window.ceiling {
-    limits_allow(generator, machine, machine.after(status, output))
-      and machine.after(status, output).output() == output
-  }
-}

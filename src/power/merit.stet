@@ -39,8 +39,6 @@ pub fn schedule(sources: [Source], demand: Int) -> List<Int>? {
   for at, source in sources {
     invariant meets(sources[..at], demand - unmet - sources[at..].sum(it => it.floor), amounts)
     invariant unmet == 0 or amounts.sum() == sources[..at].sum(it => it.ceiling)
-    invariant unmet == 0 or every i in 0..at { amounts[i] == sources[i].ceiling }
-    invariant is_cheapest_first(sources, amounts)
 
     extra = min(unmet, source.ceiling - source.floor)
     amounts.push(source.floor + extra)

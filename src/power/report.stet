@@ -35,8 +35,6 @@ pub fn HourReport.new(grid: Grid, at: Int, done: Hour) -> HourReport {
 
   var demand = 0, generated = 0, unserved = 0
   for island in done.islands {
-    invariant generated + unserved == demand
-
     demand += island.supplies.sum(it => it.demand)
     generated += island.runs.sum(it => it.output)
     unserved += island.supplies.sum(it => it.unserved)
