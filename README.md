@@ -93,8 +93,8 @@ These are under `/leagues/:id`, and give 404 to anyone outside that league:
   gives the right reason is only tested.
 - A generator is never paid over its offer, and a statement's earnings are its entries' revenue less
   their costs. The costs themselves are only tested.
-- A plan or a statement is only handed to a route that acts for its shift or its trainer, and a
-  coming breakdown only for the trainer. What routes then send is only tested.
+- A shift's request for a rival's plan or for the coming breakdowns is refused, and its list of
+  statements has only its own. That no route gives them away by other means is only tested.
 
 **Checked at run time**
 - Every dispatch is checked in exact arithmetic against every line's limit.
@@ -104,6 +104,7 @@ These are under `/leagues/:id`, and give 404 to anyone outside that league:
 
 **Only tested**
 - The flows obey Kirchhoff's laws, and every cut is reported with its cause.
+- Dearer power only displaces cheaper power for the sake of a full line.
 - Relief cuts as little as it can, and then costs as little. It's solved in fractions and then
   rounded, so it can cut a megawatt or so more than the best whole numbers would.
 - Days and earnings survive crashes, retries and races.

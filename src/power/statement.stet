@@ -48,6 +48,7 @@ pub fn Statement.new(grid: Grid, station: Str, hours: [Hour]) -> Statement {
 
 fn Entry.new(grid: Grid, generator: Generator, at: Int, done: Hour) -> Entry {
   claim result.revenue == result.output * result.rate
+  claim if result.offer is some(price) { result.rate <= price }
 
   island = done.island_of(grid.town_index(generator.town))
   rank = island.rank_of(generator)
