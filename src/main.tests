@@ -244,6 +244,27 @@ test "a day is run from the plans, and a plan stands for the days after" with sc
   })
 }
 
+test "each day is run on the forecast that was shown for it" with scenarios {
+  with_server(() => {
+    game = new_game()
+    var outlooks = Set<Text>()
+    for day in 1..=8 {
+      forecast = game.ann.get("{game.path}/forecast")
+      expect forecast.int_at("day") == day and game.run(day).status() == 200
+      outlooks.add(forecast.text_at("outlook"))
+
+      report = game.ann.get("{game.path}/days/{day}")
+      for hour in [7, 14, 18] {  // The outlooks differ most at these.
+        expected = forecast.int_at("towns.kingsbury.{hour}")
+        real = report.int_at("hours.{hour}.towns.0.demand")
+        expect (real - expected).abs() * 10 <= expected + 5
+      }
+    }
+
+    expect outlooks.size > 1
+  })
+}
+
 test "only the trainer runs a day, once and in order, and that closes its plans" with scenarios {
   with_server(() => {
     game = new_game()

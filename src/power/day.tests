@@ -62,3 +62,22 @@ test "only a new breakdown makes a generator change faster than its limits allow
     }
   }
 }
+
+test "equal prices are taken in the grid's order on odd days, and in reverse on even ones" {
+  trio = triangle(1000, ["a", "b", "c"].map(town => generator_at(town)))
+  (number, shares) = each(
+    (1, [300, 100, 0]),
+    (2, [0, 100, 300]),
+    (3, [300, 100, 0]),
+    (364, [0, 100, 300]),
+    (365, [300, 100, 0]),
+  )
+
+  // The order in which the offers were made counts for nothing.
+  offers = ["b", "c", "a"].map(generator => Offer { generator, price: 40 })
+  day = Day { number, demand: List.filled(24, [0, 0, 400]), offers, breakdowns: [] }
+  var state = GridState.cold(trio)
+  for done in day.run(trio, edit state) {
+    expect trio.generators.map(it => Int(done.run_of(it).output)) == shares
+  }
+}
