@@ -3,11 +3,13 @@ import random { Rng }
 import ./league { League }
 import ./power/day { Breakdown, Day, Offer }
 import ./power/demand
+import ./power/grid { Grid }
+import ./power/hour { GridState }
 import ./power/map { league_grid }
 import ./power/report { HourReport }
 import ./power/statement { Statement }
 
-// The statements are in the order of the league's seats.
+// The statements are in the order of the grid's stations, as a league's seats are.
 pub data Results { hours: List<HourReport>, statements: List<Statement> }
 
 // The real demand is only drawn now, so nobody could have known it when they planned.
@@ -17,16 +19,24 @@ pub fn play_day(
   breakdowns: [Breakdown],
   edit rng: Rng,
 ) -> Results {
+  require league.seats.map(seat => seat.station) == league_grid.stations
+
   expected = demand.forecast(league_grid, league.outlook)
   actual = demand.draw_actual(expected, league.grid_state.demand, edit rng)
   today = Day { number: league.next_day, demand: actual, offers, breakdowns }
-  hours = today.run(league_grid, edit league.grid_state)
+  results = run_day(league_grid, today, edit league.grid_state)
 
-  statements = league.seats.map(seat => Statement(league_grid, seat.station, hours))
-  for i, statement in statements { league.seats[i].earnings += statement.earnings }
+  for i, statement in results.statements { league.seats[i].earnings += statement.earnings }
   league.next_day += 1
   league.outlook = demand.draw_outlook(edit rng)
+  results
+}
 
-  reports = List.filled_by(hours.size, at => HourReport(league_grid, at, hours[at]))
-  Results { hours: reports, statements }
+// Takes `state` from one midnight to the next, and returns all that the league is told of the day.
+pub fn run_day(grid: Grid, today: Day, edit state: GridState) -> Results {
+  hours = today.run(grid, edit state)
+  Results {
+    hours: List.filled_by(hours.size, at => HourReport(grid, at, hours[at])),
+    statements: grid.stations.map(station => Statement(grid, station, hours)),
+  }
 }

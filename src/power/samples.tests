@@ -59,6 +59,9 @@ pub fn random_grid(edit rng: Rng) -> Grid {
       capacity,
       ramp: capacity.ceil_div(rng.between(1, 5)),
       warm_up_hours: u8(rng.below(5)),
+      fuel_cost: rng.below(100),
+      start_cost: u16(rng.below(2000)),
+      hourly_cost: u16(rng.below(200)),
     }
   })
 
@@ -96,11 +99,42 @@ fn random_breakdowns(grid: Grid, edit rng: Rng) -> List<Breakdown> {
   })
 }
 
-// Runs those days from cold, on the league's grid or a random one.
-pub fn random_hours(seed: u64) -> (Grid, List<Hour>) {
+// Three days as a league might play them, with real demand, and prices that change at noon.
+fn league_days(edit rng: Rng) -> List<Day> {
+  var last: List<Megawatts> = league_grid.towns.map(_ => 0)
+  List.filled_by(3, i => {
+    expected = demand.forecast(league_grid, demand.draw_outlook(edit rng))
+    actual = demand.draw_actual(expected, last, edit rng)
+    last = actual[23]
+    halves = league_grid.generators.flat_map(generator => [0, 12].map(from_hour => Offer {
+      generator: generator.name,
+      price: generator.fuel_cost + rng.below(5) * 10,
+      from_hour,
+      until_hour: from_hour + 12,
+    }))
+
+    Day {
+      number: i + 1,
+      demand: actual,
+      offers: halves.filter(_ => rng.chance(0.85)),
+      breakdowns: random_breakdowns(league_grid, edit rng),
+    }
+  })
+}
+
+// A grid, and some days to run on it from cold. It's the league's grid half of the time.
+pub fn random_play(seed: u64) -> (Grid, List<Day>) {
   var rng = random.new(seed)
+  if rng.below(4) == 0 { return (league_grid, league_days(edit rng)) }
+
   grid = if rng.below(3) == 0 { league_grid } else { random_grid(edit rng) }
+  days = random_days(grid, edit rng)
+  (grid, days)
+}
+
+pub fn random_hours(seed: u64) -> (Grid, List<Hour>) {
+  (grid, days) = random_play(seed)
   var state = GridState.cold(grid)
-  hours = random_days(grid, edit rng).flat_map(day => day.run(grid, edit state))
+  hours = days.flat_map(day => day.run(grid, edit state))
   (grid, hours)
 }

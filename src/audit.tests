@@ -1,0 +1,151 @@
+// Audits drawn days as a player could, from the grid, the plans, and the reports and statements
+// alone. None of this calls the simulation's own helpers, or a slip in one would be in both.
+import ./power/day { Day }
+import ./power/grid { Grid }
+import ./power/hour { GridState }
+import ./power/report { HourReport }
+import ./power/samples { random_play }
+import ./power/statement { Entry }
+import ./results { run_day }
+
+// All that's published about one hour. The entries are in the order of the grid's generators.
+data Seen { grid: Grid, day: Day, report: HourReport, entries: List<Entry> }
+
+// Every hour of a few days, in order, starting from a cold grid.
+fn published(seed: u64) -> List<Seen> {
+  (grid, days) = random_play(seed)
+  var state = GridState.cold(grid), hours = List<Seen>()
+  for today in days {
+    results = run_day(grid, today, edit state)
+    expect results.hours.map(it => it.hour) == List.filled_by(24, at => at)
+    expect results.statements.sum(it => it.entries.size) == 24 * grid.generators.size
+    for report in results.hours {
+      entries = grid.generators.map(generator => {
+        own = results.statements.first_where(it => it.station == generator.station)
+          else panic("each station has a statement")
+        copy own.entries.first_where(
+          it => it.hour == report.hour and it.generator == generator.name
+        ) else panic("each generator has an entry for each hour")
+      })
+
+      hours.push(Seen { grid, day: today, report, entries })
+    }
+  }
+
+  hours
+}
+
+fn Seen.town_at(self, name: Str) -> Size {
+  @report.towns.find_where(it => it.town == name) else panic("each town is reported")
+}
+
+// Each town's generation, as the statements pay for it, less the demand that was served there.
+fn Seen.exports(self) -> List<F64> {
+  var exports = @report.towns.map(it => F64(it.unserved - it.demand))
+  for i, generator in @grid.generators {
+    exports[@town_at(generator.town)] += F64(@entries[i].output)
+  }
+
+  exports
+}
+
+// The flow on each line, found by taking the towns out one at a time, as in a star-mesh transform.
+fn Seen.flows(self, take exports: List<F64>) -> List<F64> {
+  size = exports.size
+  var links = List.filled(size, List.filled(size, 0.0))
+  for i, line in @grid.lines {
+    if @report.lines[i].state is :out { continue }
+    links[@town_at(line.from)][@town_at(line.to)] += F64(line.susceptance)
+    links[@town_at(line.to)][@town_at(line.from)] += F64(line.susceptance)
+  }
+
+  var left = exports
+  for town in reverse 0..size {
+    total = links[town][..town].sum()
+    if total == 0.0 {
+      expect left[town].abs() < 1e-6  // It's the last of its island, which has to balance.
+      continue
+    }
+
+    for a in 0..town {
+      left[a] += left[town] * links[town][a] / total
+      for b in 0..town { links[a][b] += links[town][a] * links[town][b] / total }
+    }
+  }
+
+  var angles = List<F64>()
+  for town in 0..size {
+    total = links[town][..town].sum()
+    pull = List.filled_by(town, other => links[town][other] * angles[other]).sum()
+    angles.push(if total == 0.0 { 0.0 } else { (left[town] + pull) / total })
+  }
+
+  List.filled_by(@grid.lines.size, i => {
+    line = @grid.lines[i]
+    drop = angles[@town_at(line.from)] - angles[@town_at(line.to)]
+    if @report.lines[i].state is :out { 0.0 } else { F64(line.susceptance) * drop }
+  })
+}
+
+test "what the statements pay for, plus what's unserved, is each town's real demand" (seed: u64) {
+  for Seen { grid, day, report, entries } in published(seed) {
+    expect report.towns.map(it => it.town) == grid.towns.map(it => it.name)
+    expect report.towns.map(it => it.demand) == day.demand[report.hour].map(mw => Int(mw))
+    expect report.towns.all(it => 0 <= it.unserved <= it.demand)
+    expect report.demand == report.towns.sum(it => it.demand)
+    expect report.unserved == report.towns.sum(it => it.unserved)
+    expect report.generated == entries.sum(it => it.output)
+    expect report.generated + report.unserved == report.demand
+  }
+}
+
+test "the reported flows are those that the statements' outputs cause, within limits" (seed: u64) {
+  for seen in published(seed) {
+    expect seen.report.lines.map(it => (it.line, it.limit))
+      == seen.grid.lines.map(it => (it.name, Int(it.limit)))
+    for i, flow in seen.flows(seen.exports()) {
+      reported = seen.report.lines[i]
+      expect (F64(reported.flow.units) / 10.0 - flow).abs() < 0.05 + 1e-6
+      expect flow.abs() < F64(reported.limit) + 1e-6
+    }
+  }
+}
+
+test "a line is reported as relieved just when the schedule would have overloaded it" (seed: u64) {
+  for seen in published(seed) {
+    // The reports don't say which towns a shortage would have cut, but for the lines.
+    if seen.report.cuts.any(cut => cut.reason is :shortage) { continue }
+
+    var wanted = seen.report.towns.map(it => F64(-it.demand))
+    for i, generator in seen.grid.generators {
+      wanted[seen.town_at(generator.town)] += F64(seen.entries[i].scheduled)
+    }
+
+    for i, flow in seen.flows(wanted) {
+      reported = seen.report.lines[i]
+      expect (F64(reported.scheduled_flow.units) / 10.0 - flow).abs() < 0.05 + 1e-6
+      expect reported.state is :cut_demand
+        or (reported.state is :relieved) == (flow.abs() > F64(reported.limit) + 1e-6)
+    }
+  }
+}
+
+test "what's broken is what the trainer broke, and only such a line goes out" (seed: u64) {
+  var was_out = List<Text>()
+  for Seen { grid, day, report, entries } in published(seed) {
+    for name in grid.equipment() {
+      is_due = day.breakdowns.any(
+        it => it.equipment == name and it.from_hour <= report.hour < it.until_hour
+      )
+      expect report.broken.has(name) == is_due
+    }
+
+    expect entries.all(it => (it.status is :broken) == report.broken.has(it.generator))
+    for line in report.lines {
+      is_out = line.state is :out
+      expect is_out == report.broken.has(line.line) or (is_out and was_out.has(line.line))
+    }
+
+    was_out = report.lines.filter(it => it.state is :out).map(it => it.line)
+  }
+}
