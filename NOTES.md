@@ -39,6 +39,8 @@
   nobody is fined for a cut.
 - If a generator's stopping would overload a line beyond relief, it's `easing`: it stays on, and
   falls by at least a fifth each hour.
+- A fall in output that had several causes is given one of them, and that one is true of its hour.
+  If the lines gave a generator's share to dearer power, that's an `overload`.
 - A generator that broke or tripped is cold. If its plan still offers it, it pays for another start
   and warms up again.
 - A repaired line stays `out` for as long as switching it back in would trip a generator.

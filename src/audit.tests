@@ -6,6 +6,7 @@ import ./power/hour { GridState }
 import ./power/report { HourReport }
 import ./power/samples { random_play }
 import ./power/statement { Entry }
+import ./power/turn_down { TurnDown }
 import ./results { run_day }
 
 // All that's published about one hour. The entries are in the order of the grid's generators.
@@ -147,5 +148,63 @@ test "what's broken is what the trainer broke, and only such a line goes out" (s
     }
 
     was_out = report.lines.filter(it => it.state is :out).map(it => it.line)
+  }
+}
+
+// The generators, by position, that the lines in service join to this one, and their towns' demand.
+fn Seen.reach(self, generator: Size) -> (List<Size>, Int) {
+  var towns = Set.of([copy @grid.generators[generator].town])
+  for _ in @grid.towns {
+    for i, line in @grid.lines {
+      if @report.lines[i].state is not :out and (towns.has(line.from) or towns.has(line.to)) {
+        towns.extend([line.from, line.to])
+      }
+    }
+  }
+
+  all = List.filled_by(@entries.size, i => Size(i))
+  demand = @report.towns.filter(it => towns.has(it.town)).sum(it => it.demand)
+  (all.filter(i => towns.has(@grid.generators[i].town)), demand)
+}
+
+// Generators are taken from the lowest of these to the highest.
+fn Seen.merit(self, generator: Size) -> (Int, Int) {
+  price = @entries[generator].offer else @grid.generators[generator].fuel_cost
+  (price, if @day.number % 2 == 1 { generator } else { -generator })
+}
+
+// How much a generator made beyond its schedule, for the sake of the lines.
+fn relief(entry: Entry) -> Int { max(entry.output - entry.scheduled, 0) }
+
+fn is_true(step: TurnDown, generator: Size, last: Seen, now: Seen) -> Bool {
+  entry = now.entries[generator]
+  (neighbors, demand) = now.reach(generator)
+  match step.reason {
+    :breakdown => now.report.broken.has(entry.generator) and entry.output == 0
+    :tripped => entry.status is :tripped and entry.output == 0
+    :plan_ended => entry.offer is none
+    :lower_demand => demand < neighbors.sum(i => last.entries[i].output)
+    :cheaper_power => neighbors.any(
+      i => now.merit(i) < now.merit(generator) and now.entries[i].output > last.entries[i].output
+    )
+    :less_relief => relief(entry) < relief(last.entries[generator])
+    :overload => not step.lines.is_empty()
+      and step.lines.all(
+        name => now.report.lines.any(
+          it => it.line == name and it.flow.units.abs() >= (it.limit - 1) * 10
+        )
+      )
+  }
+}
+
+test "every megawatt that's turned down has a reason, which is true of its hour" (seed: u64) {
+  hours = published(seed)
+  for at in 1..hours.size {
+    (last, now) = (hours[at - 1], hours[at])
+    for i, entry in now.entries {
+      wanted = max(last.entries[i].output, entry.scheduled)
+      expect entry.turn_downs.sum(it => it.mw) == max(wanted - entry.output, 0)
+      for step in entry.turn_downs { expect is_true(step, i, last, now) }
+    }
   }
 }

@@ -13,6 +13,7 @@ pub data Unit {
   offer: Price?,
   fault: Fault? = none,
   must_ease: Bool = false,
+  relief_before: Megawatts = 0,
 } where before.output() <= generator.capacity
 
 pub type Fault = broken | tripped
@@ -42,6 +43,9 @@ pub type Run {
   pub readonly output: Megawatts,
 }
   claim @unit.window().floor <= @output <= @unit.window().ceiling
+
+// How much it made beyond its schedule, for the sake of the lines.
+pub fn Run.relief(self) -> Megawatts { max(@output - @scheduled, 0) }
 
 // The generator's state for the next hour.
 pub fn Run.after(self) -> Machine {

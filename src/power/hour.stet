@@ -6,7 +6,12 @@ import ./machine { Machine }
 import ./network { Network }
 
 // What one hour hands on to the next, even across midnight. Lists are in the grid's order.
-pub data GridState { machines: List<Machine>, demand: List<Megawatts>, lines_out: List<Size> }
+pub data GridState {
+  machines: List<Machine>,
+  demand: List<Megawatts>,
+  lines_out: List<Size>,
+  relief: List<Megawatts> = [],  // It's empty on a cold grid, and in a league saved without it.
+}
 
 pub fn GridState.cold(grid: Grid) -> GridState {
   GridState {
@@ -56,6 +61,7 @@ fn merit_order(grid: Grid, before: GridState, conditions: Conditions) -> List<Un
       before: before.machines[i],
       offer: conditions.offers[i],
       fault: if conditions.broken.has(generator.name) { :broken } else { none },
+      relief_before: before.relief.get(i) else 0,
     })
   }
 
@@ -91,9 +97,11 @@ pub fn Hour.run_of(self, generator: Generator) -> Run {
 }
 
 pub fn Hour.state_after(self, grid: Grid) -> GridState {
+  runs = grid.generators.map(generator => @run_of(generator))
   GridState {
-    machines: grid.generators.map(generator => @run_of(generator).after()),
+    machines: runs.map(it => it.after()),
     demand: @conditions.demand,
     lines_out: @lines_out,
+    relief: runs.map(it => it.relief()),
   }
 }

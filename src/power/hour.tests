@@ -11,8 +11,13 @@ fn conditions(take broken: List<Text> = []) -> Conditions {
   Conditions { demand: [0, 0, 300], offers: [10, 90], broken, reverses_ties: false }
 }
 
+// The state after an hour, but for its relief, which has a test of its own.
 fn next(before: GridState, given: Conditions) -> GridState {
-  run(pair, before, given).state_after(pair)
+  GridState { ..run(pair, before, given).state_after(pair), relief: [] }
+}
+
+test "an hour hands on how much each generator made for the sake of the lines" {
+  expect run(pair, running_at(120, 180), conditions()).state_after(pair).relief == [0, 30]
 }
 
 test "cheap power is used up to a line's limit" {

@@ -28,11 +28,13 @@ pub fn explain(grid: Grid, balance: Balance, rank: Size) -> List<TurnDown> {
   claim every step in result { step.mw > 0 }
 
   run = balance.runs[rank]
-  var steps = List<TurnDown>()
+  var steps = List<TurnDown>(), held_back = max(run.scheduled - run.output, 0)
   unwanted = run.unit.before.output() - max(run.scheduled, run.output)
-  if unwanted > 0 { steps.push(TurnDown(unwanted, why_unwanted(balance, rank))) }
+  if unwanted > 0 {
+    reason = why_unwanted(balance, rank)
+    if reason is :overload { held_back += unwanted } else { steps.push(TurnDown(unwanted, reason)) }
+  }
 
-  held_back = run.scheduled - run.output
   if held_back > 0 {
     steps.push(TurnDown(held_back, :overload, grid.line_names(lines_holding_back(balance, rank))))
   }
@@ -51,12 +53,17 @@ fn why_unwanted(balance: Balance, rank: Size) -> Reason {
 }
 
 // If demand fell and cheaper power rose, the larger of the two is given as the reason. If neither
-// did, the generator had only been making that much for the sake of the lines.
+// did, and it isn't that less relief is needed, the lines gave its share to dearer power or a cut.
 fn where_it_went(balance: Balance, rank: Size) -> Reason {
   demand_fall = balance.runs.sum(it => it.unit.before.output()) - balance.island.demand()
   cheaper_rise = balance.runs[..rank].sum(it => max(it.output - it.unit.before.output(), 0))
-  is_still_relieving = balance.runs[rank].output > balance.runs[rank].scheduled
-  if is_still_relieving or max(demand_fall, cheaper_rise) == 0 { return :less_relief }
+  is_market_still = max(demand_fall, cheaper_rise) == 0
+  run = balance.runs[rank]
+  if run.relief() < run.unit.relief_before and (run.relief() > 0 or is_market_still) {
+    return :less_relief
+  }
+
+  if is_market_still { return :overload }
   if cheaper_rise > demand_fall { :cheaper_power } else { :lower_demand }
 }
 

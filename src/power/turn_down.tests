@@ -11,10 +11,16 @@ data Scene {
   demand: Megawatts,
   offers: List<Price?> = [10, 90],
   broken: List<Text> = [],
+  relief_before: List<Megawatts> = [0, 0],
 }
 
 fn Scene.steps(self, generator: Str) -> List<TurnDown> {
-  state = GridState { ..GridState.cold(pair), machines: @before.map(mw => Machine.warm(mw)) }
+  state = GridState {
+    ..GridState.cold(pair),
+    machines: @before.map(mw => Machine.warm(mw)),
+    relief: @relief_before,
+  }
+
   conditions = Conditions {
     demand: [0, 0, @demand],
     offers: @offers,
@@ -62,12 +68,40 @@ test "a fall in demand keeps its own reason when a line turns the generator down
 }
 
 test "a generator that's relieving a line is told when less of that is needed" {
-  expect Scene { before: [150, 100], demand: 220 }.reasons("c") == [(30, :less_relief)]
+  scene = Scene { before: [150, 100], demand: 220, relief_before: [0, 100] }
+  expect scene.reasons("c") == [(30, :less_relief)]
+}
+
+// The schedule gives a 200 MW and c 50, but a's line only has room for 150.
+test "a generator that only now starts relieving a line isn't told that less is needed" {
+  expect Scene { before: [100, 150], demand: 250 }.reasons("c") == [(50, :cheaper_power)]
+}
+
+// The schedule gives b's share to a, which is cheaper. But once b-c breaks, a-c can't even carry
+// what a made before, so it's c that takes over.
+test "a generator whose share goes to dearer power is told which line is the cause" {
+  trio = triangle(100, ["a", "b", "c"].map(town => generator_at(town)))
+  state = GridState { ..GridState.cold(trio), machines: [:warm(110), :warm(40), :cold] }
+  conditions = Conditions {
+    demand: [0, 0, 150],
+    offers: [10, 20, 25],
+    broken: ["b-c"],
+    reverses_ties: false,
+  }
+
+  island = hour.run(trio, state, conditions).islands[0]
+  expect island.runs.map(it => it.output) == [100, 0, 50]
+  expect explain(trio, island, 1) == [TurnDown(40, :overload, ["a-c"])]
 }
 
 test "a generator that was relieving a line is told when cheaper power takes its place" {
   trio = triangle(100, ["a", "b", "c"].map(town => generator_at(town)))
-  state = GridState { ..GridState.cold(trio), machines: [:warm(0), :warm(300), :cold] }
+  state = GridState {
+    ..GridState.cold(trio),
+    machines: [:warm(0), :warm(300), :cold],
+    relief: [0, 300, 0],
+  }
+
   conditions = Conditions {
     demand: [0, 0, 300],
     offers: [10, 20, 25],
