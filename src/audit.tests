@@ -151,8 +151,8 @@ test "what's broken is what the trainer broke, and only such a line goes out" (s
   }
 }
 
-// The generators, by position, that the lines in service join to this one, and their towns' demand.
-fn Seen.reach(self, generator: Size) -> (List<Size>, Int) {
+// The towns that the lines in service join to a generator.
+fn Seen.towns_near(self, generator: Size) -> Set<Text> {
   var towns = Set.of([copy @grid.generators[generator].town])
   for _ in @grid.towns {
     for i, line in @grid.lines {
@@ -162,6 +162,12 @@ fn Seen.reach(self, generator: Size) -> (List<Size>, Int) {
     }
   }
 
+  towns
+}
+
+// The generators in those towns, by position, and the towns' demand.
+fn Seen.reach(self, generator: Size) -> (List<Size>, Int) {
+  towns = @towns_near(generator)
   all = List.filled_by(@entries.size, i => Size(i))
   demand = @report.towns.filter(it => towns.has(it.town)).sum(it => it.demand)
   (all.filter(i => towns.has(@grid.generators[i].town)), demand)
@@ -205,6 +211,75 @@ test "every megawatt that's turned down has a reason, which is true of its hour"
       wanted = max(last.entries[i].output, entry.scheduled)
       expect entry.turn_downs.sum(it => it.mw) == max(wanted - entry.output, 0)
       for step in entry.turn_downs { expect is_true(step, i, last, now) }
+    }
+  }
+}
+
+test "from one entry to the next, even over midnight, a generator keeps to its limits" (seed: u64) {
+  hours = published(seed)
+  for i, generator in hours[0].grid.generators {
+    var last = 0, hours_heated = 0
+    for seen in hours {
+      Entry { output, status, .. } = seen.entries[i]
+      if status is :broken | :tripped {
+        expect output == 0
+      } else {
+        expect (output - last).abs() <= generator.ramp and 0 <= output <= generator.capacity
+        expect output == 0 or hours_heated >= generator.warm_up_hours
+      }
+
+      is_cold = output == 0 and status is not (:running | :warming)
+      hours_heated = if is_cold { 0 } else { hours_heated + 1 }
+      last = output
+    }
+  }
+}
+
+// The least that a generator could have made in the hour after `last`.
+fn Seen.floor_after(self, generator: Size) -> Int {
+  max(@entries[generator].output - @grid.generators[generator].ramp, 0)
+}
+
+fn has_new_breakdown_near(generator: Size, last: Seen, now: Seen) -> Bool {
+  towns = last.towns_near(generator).union(now.towns_near(generator))
+  near = now.grid.lines.filter(it => towns.has(it.from) or towns.has(it.to)).map(it => it.name)
+    + now.grid.generators.filter(it => towns.has(it.town)).map(it => it.name)
+  near.any(name => now.report.broken.has(name) and not last.report.broken.has(name))
+}
+
+// Whether a generator could plainly have stayed on, with the others and the cuts making way for it
+// in proportion to the room that each had.
+fn had_room(generator: Size, last: Seen, now: Seen) -> Bool {
+  towns = now.towns_near(generator)
+  var room = now.report.towns.map(it => if towns.has(it.town) { it.unserved } else { 0 })
+  for i in now.reach(generator).0 {
+    room[now.town_at(now.grid.generators[i].town)] += max(
+      now.entries[i].output - last.floor_after(i),
+      0,
+    )
+  }
+
+  floor = last.floor_after(generator)
+  if room.sum() < floor { return false }
+
+  var exports = now.exports()
+  exports[now.town_at(now.grid.generators[generator].town)] += F64(floor)
+  for town, mw in room { exports[town] -= F64(mw * floor) / F64(room.sum()) }
+  flows = now.flows(exports)
+
+  // Whole megawatts may need a little more of a line than these fractions do.
+  List.filled_by(flows.size, i => flows[i].abs() + 1.0 < F64(now.grid.lines[i].limit)).all(it => it)
+}
+
+test "a generator only trips if a new breakdown near it leaves it no room" (seed: u64) {
+  hours = published(seed)
+  for at in 1..hours.size {
+    (last, now) = (hours[at - 1], hours[at])
+    for i, entry in now.entries {
+      if entry.status is not :tripped { continue }
+      expect last.floor_after(i) > 0
+      expect has_new_breakdown_near(i, last, now)
+      expect not had_room(i, last, now)
     }
   }
 }

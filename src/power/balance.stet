@@ -86,16 +86,29 @@ pub fn Area.balance(self, units: [Unit]) -> Balance {
 }
 
 // Those that have to keep generating are taken in merit order, and any that doesn't fit is tripped.
+// One that's taken can make room on a line for one that didn't fit, so each time they're all tried.
 fn Area.balance_with_trips(self, units: [Unit]) -> Balance {
   var kept =
     units.map(unit => if unit.window().floor > 0 { Unit { ..unit, fault: :tripped } } else { unit })
-  for i, unit in units {
-    var with_this = copy kept
-    with_this[i] = unit
-    if @try_balance(with_this) is not none { kept = with_this }
-  }
+  while @first_needless_trip(kept) is some(at) { kept = with_trip_undone(kept, at) }
 
   @try_balance(kept) else panic("cutting all demand is safe once nothing has to generate")
+}
+
+fn Area.first_needless_trip(self, units: [Unit]) -> Size? {
+  for at, unit in units {
+    if unit.fault == :tripped and @try_balance(with_trip_undone(units, at)) is not none {
+      return at
+    }
+  }
+
+  none
+}
+
+fn with_trip_undone(units: [Unit], at: Size) -> List<Unit> {
+  var undone = copy units
+  undone[at].fault = none
+  undone
 }
 
 fn Area.try_balance(self, units: [Unit]) -> Balance? {

@@ -49,3 +49,12 @@ test "only the generator that overloads a line trips, however cheap it is" {
   expect area(400).balance([unit(0, 300, 10), unit(2, 200, 90)]).outcomes()
     == [(:tripped, 0), (:running, 260)]
 }
+
+// The flows from a and b cancel on a-b. Alone, a's floor of 240 MW would put 80 MW on it.
+test "a generator doesn't trip if a dearer one that stays on makes room for it" {
+  var tight = triangle(1000)
+  tight.lines[0].limit = 50
+  place = Area { loads: [Load { town: 2, demand: 400 }], network: Network(tight, []) }
+  expect place.balance([unit(0, 300, 10), unit(1, 180, 20), unit(1, 300, 30)]).outcomes()
+    == [(:running, 275), (:running, 125), (:tripped, 0)]
+}
