@@ -228,8 +228,7 @@ test "from one entry to the next, even over midnight, a generator keeps to its l
         expect output == 0 or hours_heated >= generator.warm_up_hours
       }
 
-      is_cold = output == 0 and status is not (:running | :warming)
-      hours_heated = if is_cold { 0 } else { hours_heated + 1 }
+      hours_heated = if is_heated(seen.entries[i]) { hours_heated + 1 } else { 0 }
       last = output
     }
   }
@@ -280,6 +279,38 @@ test "a generator only trips if a new breakdown near it leaves it no room" (seed
       expect last.floor_after(i) > 0
       expect has_new_breakdown_near(i, last, now)
       expect not had_room(i, last, now)
+    }
+  }
+}
+
+fn is_heated(entry: Entry) -> Bool { entry.status is :running | :warming or entry.output > 0 }
+
+// A generator's pay for each megawatt, as NOTES.md gives it.
+fn rate_due(generator: Size, last: Seen, now: Seen) -> Int {
+  chosen = now.reach(generator).0.filter(i => now.entries[i].output > last.floor_after(i))
+  asked = now.merit(generator).0
+  if chosen.has(generator) { return asked }
+
+  going = chosen.map(i => now.merit(i).0).max()
+  min(asked, going else now.grid.generators[generator].fuel_cost)
+}
+
+test "each entry has its plan's price, and is paid and charged by the rules" (seed: u64) {
+  hours = published(seed)
+  for at, now in hours {
+    for i, entry in now.entries {
+      generator = now.grid.generators[i]
+      offer = now.day.offers.first_where(
+        it => it.generator == generator.name and it.from_hour <= entry.hour < it.until_hour
+      )
+      expect entry.offer == offer?.price
+      expect entry.revenue == entry.output * entry.rate
+      expect entry.fuel_cost == entry.output * generator.fuel_cost
+      if at > 0 and entry.output > 0 { expect entry.rate == rate_due(i, hours[at - 1], now) }
+
+      is_start = at == 0 or not is_heated(hours[at - 1].entries[i])
+      heating = Int(generator.hourly_cost) + if is_start { generator.start_cost } else { 0 }
+      expect entry.heating_cost == if is_heated(entry) { heating } else { 0 }
     }
   }
 }

@@ -30,15 +30,18 @@ pub data Entry {
 }
 
 pub fn Statement.new(grid: Grid, station: Str, hours: [Hour]) -> Statement {
-  claim result.earnings
-    == result.entries.sum(it => it.revenue)
-      - result.entries.sum(it => it.fuel_cost)
-      - result.entries.sum(it => it.heating_cost)
+  claim result.revenue == result.entries.sum(it => it.revenue)
+  claim result.costs
+    == result.entries.sum(it => it.fuel_cost) + result.entries.sum(it => it.heating_cost)
+  claim result.earnings == result.revenue - result.costs
 
   generators = grid.generators.filter(it => it.station == station)
   var entries = List<Entry>()
   for at, done in hours {
-    entries += generators.map(generator => Entry(grid, generator, at, done))
+    for generator in generators {
+      island = done.island_of(grid.town_index(generator.town))
+      entries.push(Entry(grid, at, island, island.rank_of(generator)))
+    }
   }
 
   revenue = entries.sum(it => it.revenue)
@@ -46,27 +49,76 @@ pub fn Statement.new(grid: Grid, station: Str, hours: [Hour]) -> Statement {
   Statement { station, revenue, costs, earnings: revenue - costs, entries }
 }
 
-fn Entry.new(grid: Grid, generator: Generator, at: Int, done: Hour) -> Entry {
-  claim result.revenue == result.output * result.rate
-  claim if result.offer is some(price) { result.rate <= price }
+// The entry of the generator at `rank` in the island's merit order.
+fn Entry.new(grid: Grid, at: Int, island: Balance, rank: Size) -> Entry {
+  require rank < island.runs.size
+  claim result.hour == at and result.records(island.runs[rank])
+  claim result.is_paid_for(island.runs[rank], island.runs)
+  claim result.is_charged_for(island.runs[rank])
 
-  island = done.island_of(grid.town_index(generator.town))
-  rank = island.rank_of(generator)
+  // Nobody is paid more than they asked, or less than both that and a price that the grid chose.
+  claim if result.offer is some(price) { result.rate <= price }
+  claim every other in island.runs {
+    if could_make_less(other) { result.rate >= min(asked(island.runs[rank]), asked(other)) }
+  }
+
   run = island.runs[rank]
   rate = rate_for(run, going_rate(island))
   Entry {
     hour: at,
-    generator: generator.name,
+    generator: run.unit.generator.name,
     status: run.unit.status(),
     offer: run.unit.offer,
     scheduled: run.scheduled,
     output: run.output,
     rate,
     revenue: run.output * rate,
-    fuel_cost: run.output * generator.fuel_cost,
+    fuel_cost: run.output * run.unit.generator.fuel_cost,
     heating_cost: heating_cost(run),
     turn_downs: turn_down.explain(grid, island, rank),
   }
+}
+
+pub spec fn Entry.records(self, run: Run) -> Bool {
+  @generator == run.unit.generator.name
+    and @offer == run.unit.offer
+    and @scheduled == run.scheduled
+    and @output == run.output
+    and (@status is :broken) == (run.unit.fault is some(:broken))
+    and (@status is :tripped) == (run.unit.fault is some(:tripped))
+}
+
+// NOTES.md's rules of pay. `peers` are all the runs on that part of the grid.
+pub spec fn Entry.is_paid_for(self, run: Run, peers: [Run]) -> Bool {
+  is_due = if run.output == 0 or could_make_less(run) {
+    @rate == asked(run)
+  } else if peers.any(it => could_make_less(it)) {
+    any dearest in peers {
+      could_make_less(dearest)
+        and @rate == min(asked(run), asked(dearest))
+        and every other in peers { not could_make_less(other) or asked(other) <= asked(dearest) }
+    }
+  } else {
+    @rate == min(asked(run), run.unit.generator.fuel_cost)
+  }
+
+  is_due and @revenue == run.output * @rate
+}
+
+spec fn asked(run: Run) -> Int { run.unit.offer else run.unit.generator.fuel_cost }
+
+spec fn could_make_less(run: Run) -> Bool {
+  run.output > max(run.unit.before.output() - run.unit.generator.ramp, 0)
+}
+
+// A generator is heated while it's offered and sound, or still generating. From cold, that's a
+// start.
+pub spec fn Entry.is_charged_for(self, run: Run) -> Bool {
+  generator = run.unit.generator
+  is_heated = (run.unit.offer is not none and run.unit.fault is none) or run.output > 0
+  start = if run.unit.before is :cold { Int(generator.start_cost) } else { 0 }
+  @fuel_cost == run.output * generator.fuel_cost
+    and @heating_cost == if is_heated { start + generator.hourly_cost } else { 0 }
 }
 
 // A generator is paid its own price. But if its output is only taken because it can't turn down any
@@ -74,12 +126,9 @@ fn Entry.new(grid: Grid, generator: Generator, at: Int, done: Hour) -> Entry {
 // then charge the highest price all the way down.
 fn rate_for(run: Run, going: Price?) -> Price {
   claim result <= run.unit.price()
-  claim if run.output > run.unit.window().floor {
-    result == (run.unit.offer else run.unit.generator.fuel_cost)
-  }
-
-  claim if 0 < run.output <= run.unit.window().floor {
-    result <= (going else run.unit.generator.fuel_cost)
+  claim if run.output == 0 or could_make_less(run) { result == asked(run) }
+  claim if run.output > 0 and not could_make_less(run) {
+    result == min(asked(run), going else run.unit.generator.fuel_cost)
   }
 
   if run.output == 0 or is_chosen(run) { return run.unit.price() }
@@ -88,10 +137,22 @@ fn rate_for(run: Run, going: Price?) -> Price {
 
 // The dearest price that the island chose to pay.
 fn going_rate(island: Balance) -> Price? {
+  claim every run in island.runs {
+    if could_make_less(run) { result is some(price) and asked(run) <= price }
+  }
+
+  claim if result is some(price) {
+    any run in island.runs { could_make_less(run) and asked(run) == price }
+  }
+
   island.runs.filter(run => is_chosen(run)).map(run => run.unit.price()).max()
 }
 
-fn is_chosen(run: Run) -> Bool { run.output > run.unit.window().floor }
+fn is_chosen(run: Run) -> Bool {
+  claim result == could_make_less(run)
+
+  run.output > run.unit.window().floor
+}
 
 fn heating_cost(run: Run) -> Int {
   Generator { start_cost, hourly_cost, .. } = run.unit.generator
