@@ -1,8 +1,8 @@
 // Balancing one island for one hour: from the generators' offers and limits to their outputs.
-import ./dispatch { Dispatch, Island, Load }
+import ./dispatch { Dispatch, Island, Load, demand_in, taken_in }
 import ./grid { Generator, Megawatts, Price }
 import ./machine { Machine, Status, Window, limits_allow }
-import ./merit { Source }
+import ./merit { Source, is_cheapest_first }
 import ./network { Network }
 
 // A generator as an hour begins. It has no offer in an hour that's outside its plan.
@@ -25,6 +25,14 @@ pub fn Unit.status(self) -> Status {
     none => @before.status(@generator, @offer is not none, @must_ease)
   }
 }
+
+// Whether this is `given`, as it came or else eased or tripped.
+pub spec fn Unit.stands_for(self, given: Unit) -> Bool {
+  self == Unit { ..given, fault: @fault, must_ease: @must_ease }
+    and (@fault == given.fault or (given.fault is none and @is_tripped()))
+}
+
+pub spec fn Unit.is_tripped(self) -> Bool { @fault is some(:tripped) }
 
 pub fn Unit.window(self) -> Window { @before.window(@generator, @status()) }
 
@@ -67,6 +75,36 @@ pub type Balance {
 }
   claim @runs.sum(it => it.output) + @supplies.sum(it => it.unserved)
     == @supplies.sum(it => it.demand)
+  claim @island.network.can_carry(@exports())
+  claim @island.exact_exports(@dispatch.taken) == @exports()
+  claim @island.sources.size == @runs.size + @supplies.size
+  claim @island.loads.sum(it => it.demand) == @supplies.sum(it => it.demand)
+  claim @island.is_met_by(@dispatch.scheduled),
+    is_cheapest_first(@island.sources, @dispatch.scheduled)
+  claim @island.is_met_by(@dispatch.taken), @island.wastes_nothing(@dispatch.taken)
+  claim every i, run in @runs {
+    @island.sources[i] == run.unit.source()
+      and @dispatch.scheduled[i] == run.scheduled
+      and @dispatch.taken[i] == run.output
+  }
+  claim every i, supply in @supplies {
+    @island.sources[@runs.size + i].floor == 0
+      and @dispatch.taken[@runs.size + i] == supply.unserved
+  }
+
+// For each of the grid's towns, what this island generates there, less what it serves there.
+pub spec fn Balance.exports(self) -> [Int] {
+  range_list(0, @island.network.town_count)
+    .map(town => generated_in(town, @runs) - served_in(town, @supplies))
+}
+
+pub spec fn generated_in(town: Int, runs: [Run]) -> Int {
+  runs.sum(it => if it.unit.town == town { it.output } else { 0 })
+}
+
+pub spec fn served_in(town: Int, supplies: [Supply]) -> Int {
+  supplies.sum(it => if it.town == town { it.demand - it.unserved } else { 0 })
+}
 
 // A generator's place in the island's merit order.
 pub fn Balance.rank_of(self, generator: Generator) -> Size {
@@ -76,8 +114,33 @@ pub fn Balance.rank_of(self, generator: Generator) -> Size {
 // The towns of one island, and the lines that they may use.
 pub data Area { loads: List<Load>, network: Network }
 
+// Whether the balance is of this area's own towns, demand and lines.
+pub spec fn Area.is_served_by(self, balance: Balance) -> Bool {
+  balance.island.network == @network
+    and balance.supplies.size == @loads.size
+    and every i, load in @loads {
+      balance.supplies[i].town == load.town and balance.supplies[i].demand == load.demand
+    }
+}
+
 // `units` are the area's generators, in merit order.
 pub fn Area.balance(self, units: [Unit]) -> Balance {
+  proved require every unit in units { not unit.is_tripped() }
+  claim @is_served_by(result)
+  claim result.runs.size == units.size
+  claim every i, unit in units { result.runs[i].unit.stands_for(unit) }
+
+  // Nothing is eased or tripped if the area can be balanced without that.
+  claim if @try_balance(units) is some(plain) { result == plain }
+
+  // A generator only trips if it can't stop in time, and no dispatch is found that keeps it on.
+  claim every i, run in result.runs {
+    if run.unit.is_tripped() {
+      run.unit.before.output() > run.unit.generator.ramp
+        and @try_balance(with_trip_undone(result.runs.map(it => it.unit), i)) is none
+    }
+  }
+
   if @try_balance(units) is some(balance) { return balance }
 
   // A generator whose plan has ended may have been pushing against another's flow on a line.
@@ -88,14 +151,40 @@ pub fn Area.balance(self, units: [Unit]) -> Balance {
 // Those that have to keep generating are taken in merit order, and any that doesn't fit is tripped.
 // One that's taken can make room on a line for one that didn't fit, so each time they're all tried.
 fn Area.balance_with_trips(self, units: [Unit]) -> Balance {
+  proved require every unit in units { not unit.is_tripped() }
+  claim @is_served_by(result)
+  claim result.runs.size == units.size
+  claim every i, unit in units { result.runs[i].unit.stands_for(unit) }
+  claim every i, run in result.runs {
+    if run.unit.is_tripped() {
+      run.unit.before.output() > run.unit.generator.ramp
+        and @try_balance(with_trip_undone(result.runs.map(it => it.unit), i)) is none
+    }
+  }
+
   var kept =
     units.map(unit => if unit.window().floor > 0 { Unit { ..unit, fault: :tripped } } else { unit })
-  while @first_needless_trip(kept) is some(at) { kept = with_trip_undone(kept, at) }
+  while @first_needless_trip(kept) is some(at) {
+    invariant kept.size == units.size
+    invariant every i, unit in kept {
+      unit.stands_for(units[i])
+        and (not unit.is_tripped() or unit.before.output() > unit.generator.ramp)
+    }
+
+    kept = with_trip_undone(kept, at)
+  }
 
   @try_balance(kept) else panic("cutting all demand is safe once nothing has to generate")
 }
 
 fn Area.first_needless_trip(self, units: [Unit]) -> Size? {
+  claim if result is some(at) { at < units.size and units[at].is_tripped() }
+  claim if result is none {
+    every i, unit in units {
+      not unit.is_tripped() or @try_balance(with_trip_undone(units, i)) is none
+    }
+  }
+
   for at, unit in units {
     if unit.fault == :tripped and @try_balance(with_trip_undone(units, at)) is not none {
       return at
@@ -112,6 +201,8 @@ fn with_trip_undone(units: [Unit], at: Size) -> List<Unit> {
 }
 
 fn Area.try_balance(self, units: [Unit]) -> Balance? {
+  claim if result is some(it) { @is_served_by(it) and it.runs.map(run => run.unit) == units }
+
   sources = units.map(unit => unit.source()) + @loads.map(it => Source.cut(it.town, it.demand))
   island = Island { sources, loads: @loads, network: @network }
   dispatch = try island.dispatch()
@@ -119,6 +210,15 @@ fn Area.try_balance(self, units: [Unit]) -> Balance? {
   var runs = List<Run>()
   for i, unit in units {
     invariant runs.sum(it => it.output) == dispatch.taken[..i].sum()
+    invariant runs.size == i and every j, run in runs {
+      run.unit == units[j]
+        and run.scheduled == dispatch.scheduled[j]
+        and run.output == dispatch.taken[j]
+    }
+
+    invariant every town in 0..@network.town_count {
+      generated_in(town, runs) == taken_in(town, island.sources[..i], dispatch.taken)
+    }
 
     runs.push(Run { unit, scheduled: dispatch.scheduled[i], output: dispatch.taken[i] })
   }
@@ -128,6 +228,17 @@ fn Area.try_balance(self, units: [Unit]) -> Balance? {
     invariant runs.sum(it => it.output) + supplies.sum(it => it.unserved)
       == dispatch.taken[..units.size + i].sum()
     invariant supplies.sum(it => it.demand) == @loads[..i].sum(it => it.demand)
+    invariant supplies.size == i and every j, supply in supplies {
+      supply.town == @loads[j].town
+        and supply.demand == @loads[j].demand
+        and supply.unserved == dispatch.taken[units.size + j]
+    }
+
+    invariant every town in 0..@network.town_count {
+      generated_in(town, runs) - served_in(town, supplies)
+        == taken_in(town, island.sources[..units.size + i], dispatch.taken)
+          - demand_in(town, @loads[..i])
+    }
 
     unserved = dispatch.taken[units.size + i]
     supplies.push(Supply { town: load.town, demand: load.demand, unserved })

@@ -53,6 +53,8 @@ pub fn run(grid: Grid, before: GridState, conditions: Conditions) -> Hour {
 }
 
 fn merit_order(grid: Grid, before: GridState, conditions: Conditions) -> List<Unit> {
+  claim every unit in result { not unit.is_tripped() }
+
   var units = List<Unit>()
   for i, generator in grid.generators {
     units.push(Unit {
@@ -70,6 +72,8 @@ fn merit_order(grid: Grid, before: GridState, conditions: Conditions) -> List<Un
 }
 
 fn run_without(grid: Grid, lines_out: [Size], units: [Unit], conditions: Conditions) -> Hour {
+  proved require every unit in units { not unit.is_tripped() }
+
   network = Network(grid, lines_out)
   islands = network.islands.map(towns => {
     loads = towns.map(town => Load { town, demand: conditions.demand[town] })

@@ -19,7 +19,7 @@ pub spec fn meets(sources: [Source], demand: Int, amounts: [Int]) -> Bool {
 }
 
 // Whether each source is only taken above its floor once every cheaper one is at its ceiling.
-spec fn is_cheapest_first(sources: [Source], amounts: [Int]) -> Bool {
+pub spec fn is_cheapest_first(sources: [Source], amounts: [Int]) -> Bool {
   every dearer in 0..amounts.size, cheaper in 0..dearer {
     amounts[dearer] == sources[dearer].floor or amounts[cheaper] == sources[cheaper].ceiling
   }

@@ -17,9 +17,27 @@ pub type Scale = Int where it > 0
 // The flow from the line's first town to its second, times `scale`. `exports` has each town's
 // generation less its consumption, and adds up to 0 in each island.
 pub fn Branch.scaled_flow(self, exports: [Int]) -> Int {
+  claim result == @exact_flow(exports)
+
   var flow = 0
-  for town, share in @shares { flow += share * exports[town] }
+  for town, share in @shares {
+    invariant flow == range_list(0, town).sum(at => @shares[at] * (exports.get(at) else 0))
+
+    flow += share * exports[town]
+  }
+
   flow
+}
+
+pub spec fn Branch.exact_flow(self, exports: [Int]) -> Int {
+  range_list(0, @shares.size).sum(at => @shares[at] * (exports.get(at) else 0))
+}
+
+// Whether every line is within its limit, in either direction.
+pub spec fn Network.can_carry(self, exports: [Int]) -> Bool {
+  every branch in @branches {
+    -branch.limit * branch.scale <= branch.exact_flow(exports) <= branch.limit * branch.scale
+  }
 }
 
 pub fn Branch.is_overloaded(self, exports: [Int]) -> Bool {

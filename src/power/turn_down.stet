@@ -19,15 +19,43 @@ fn TurnDown.new(mw: Int, reason: Reason, lines: [Text] = []) -> TurnDown {
   TurnDown { mw, reason, lines, explanation: reason.sentence }
 }
 
+// Whether a reason is true of the hour that the generator at `rank` had.
+pub spec fn Reason.is_true_of(self, balance: Balance, rank: Int) -> Bool {
+  run = balance.runs.get(rank) else return false
+  match self {
+    :breakdown => run.unit.fault is some(:broken)
+    :tripped => run.unit.is_tripped()
+    :plan_ended => run.unit.offer is none
+    :cheaper_power => any ahead in balance.runs[..rank] {
+      ahead.output > ahead.unit.before.output()
+    }
+    :lower_demand =>
+      balance.supplies.sum(it => it.demand) < balance.runs.sum(it => it.unit.before.output())
+    :less_relief => max(run.output - run.scheduled, 0) < run.unit.relief_before
+    :overload => is_held_back(balance, rank)
+  }
+}
+
+// Whether it could make more, and a dearer source could give way, but for the lines.
+spec fn is_held_back(balance: Balance, rank: Int) -> Bool {
+  (sources, taken) = (balance.island.sources, balance.dispatch.taken)
+  0 <= rank < taken.size
+    and taken[rank] < sources[rank].ceiling
+    and any dearer in rank + 1..taken.size {
+      taken[dearer] > sources[dearer].floor and balance.island.is_stuck(taken, dearer, rank)
+    }
+}
+
 // The instructions to the generator at `rank` in the island's merit order.
 pub fn explain(grid: Grid, balance: Balance, rank: Size) -> List<TurnDown> {
   require rank < balance.runs.size
   spec it = balance.runs[rank]
   claim result.sum(step => step.mw)
     == max(max(it.unit.before.output(), it.scheduled) - it.output, 0)
-  claim every step in result { step.mw > 0 }
+  claim every step in result { step.mw > 0 and step.reason.is_true_of(balance, rank) }
 
   run = balance.runs[rank]
+  proof if run.scheduled > run.output { short_of_schedule(balance, rank) }
   var steps = List<TurnDown>(), held_back = max(run.scheduled - run.output, 0)
   unwanted = run.unit.before.output() - max(run.scheduled, run.output)
   if unwanted > 0 {
@@ -43,6 +71,10 @@ pub fn explain(grid: Grid, balance: Balance, rank: Size) -> List<TurnDown> {
 }
 
 fn why_unwanted(balance: Balance, rank: Size) -> Reason {
+  proved require rank < balance.runs.size
+    and balance.runs[rank].output < balance.runs[rank].unit.before.output()
+  claim result.is_true_of(balance, rank)
+
   match balance.runs[rank].unit.status() {
     :broken => :breakdown
     :tripped => :tripped
@@ -55,6 +87,11 @@ fn why_unwanted(balance: Balance, rank: Size) -> Reason {
 // If demand fell and cheaper power rose, the larger of the two is given as the reason. If neither
 // did, and it isn't that less relief is needed, the lines gave its share to dearer power or a cut.
 fn where_it_went(balance: Balance, rank: Size) -> Reason {
+  proved require rank < balance.runs.size
+    and balance.runs[rank].output < balance.runs[rank].unit.before.output()
+  proved require balance.runs[rank].unit.status() is :running
+  claim result.is_true_of(balance, rank)
+
   demand_fall = balance.runs.sum(it => it.unit.before.output()) - balance.island.demand()
   cheaper_rise = balance.runs[..rank].sum(it => max(it.output - it.unit.before.output(), 0))
   is_market_still = max(demand_fall, cheaper_rise) == 0
@@ -63,7 +100,11 @@ fn where_it_went(balance: Balance, rank: Size) -> Reason {
     return :less_relief
   }
 
-  if is_market_still { return :overload }
+  if is_market_still {
+    proof share_went_to_dearer(balance, rank)
+    return :overload
+  }
+
   if cheaper_rise > demand_fall { :cheaper_power } else { :lower_demand }
 }
 
@@ -76,4 +117,31 @@ fn lines_holding_back(balance: Balance, rank: Size) -> List<Size> {
   }
 
   lines
+}
+
+// If two lists have the same total, and one is short at `at` and never ahead before that, it makes
+// up for that later.
+proof fn made_up_later(a: [Int], b: [Int], at: Int) {
+  require a.size == b.size, 0 <= at < a.size, a.sum() >= b.sum(), a[at] < b[at]
+  require every i in 0..at { a[i] <= b[i] }
+  claim any later in at + 1..a.size { a[later] > b[later] }
+}
+
+proof fn short_of_schedule(balance: Balance, rank: Int) {
+  require 0 <= rank < balance.runs.size, balance.runs[rank].output < balance.runs[rank].scheduled
+  claim is_held_back(balance, rank)
+
+  made_up_later(balance.dispatch.taken, balance.dispatch.scheduled, rank)
+}
+
+proof fn share_went_to_dearer(balance: Balance, rank: Int) {
+  require 0 <= rank < balance.runs.size
+  require balance.runs[rank].unit.status() is :running
+  require balance.runs[rank].output < balance.runs[rank].unit.before.output()
+  require every ahead in balance.runs[..rank] { ahead.output <= ahead.unit.before.output() }
+  require balance.supplies.sum(it => it.demand) >= balance.runs.sum(it => it.unit.before.output())
+  claim is_held_back(balance, rank)
+
+  before = balance.runs.map(it => Int(it.unit.before.output())) + balance.supplies.map(_ => 0)
+  made_up_later(balance.dispatch.taken, before, rank)
 }
