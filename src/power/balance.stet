@@ -55,11 +55,19 @@ pub type Run {
 // How much it made beyond its schedule, for the sake of the lines.
 pub fn Run.relief(self) -> Megawatts { max(@output - @scheduled, 0) }
 
+// Whether the generator's limits, or else its fault, take it to `after` with this output.
+pub spec fn Run.leaves(self, after: Machine) -> Bool {
+  after.output() == @output
+    and if @unit.fault is none {
+      limits_allow(@unit.generator, @unit.before, after)
+    } else {
+      after is :cold
+    }
+}
+
 // The generator's state for the next hour.
 pub fn Run.after(self) -> Machine {
-  claim result.output() == @output
-  claim @unit.fault is not none or limits_allow(@unit.generator, @unit.before, result)
-  claim if @unit.fault is not none { result is :cold }
+  claim @leaves(result)
 
   @unit.before.after(@unit.status(), @output)
 }

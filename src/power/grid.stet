@@ -42,8 +42,14 @@ pub data Grid is Json {
   stations: List<Text>,
   generators: List<Generator>,
 }
+  where every i in 0..towns.size, j in 0..i { towns[i].name != towns[j].name }
+    and every i in 0..stations.size, j in 0..i { stations[i] != stations[j] }
+    and every i in 0..generators.size, j in 0..i { generators[i].name != generators[j].name }
+    and every generator in generators { stations.has(generator.station) }
 
 pub fn Grid.town_index(self, name: Str) -> Size {
+  claim result < @towns.size and @towns[result].name == name
+
   @towns.find_where(town => town.name == name) else panic("a grid only names its own towns")
 }
 

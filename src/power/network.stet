@@ -44,10 +44,47 @@ pub fn Branch.is_overloaded(self, exports: [Int]) -> Bool {
   @scaled_flow(exports).abs() > @limit * @scale
 }
 
+// Whether it has each of the grid's towns once, and each line in service once, with its own limit.
+pub spec fn Network.is_of(self, grid: Grid, lines_out: [Size]) -> Bool {
+  @town_count == grid.towns.size
+    and share_out(@islands, grid.towns.size)
+    and @branches.all_distinct(it => it.line)
+    and every branch in @branches {
+      grid.lines.get(branch.line)?.limit == branch.limit and not lines_out.has(branch.line)
+    }
+    and every line in 0..grid.lines.size {
+      lines_out.has(line) or any branch in @branches { branch.line == line }
+    }
+}
+
+// Whether the islands have each town once, and no others.
+pub spec fn share_out(islands: [List<Size>], town_count: Int) -> Bool {
+  every island in islands, town in island { town < town_count }
+    and every town in 0..town_count { times_listed(town, islands) == 1 }
+}
+
+pub spec fn times_listed(town: Int, islands: [List<Size>]) -> Int {
+  islands.sum(island => island.count(it => it == town))
+}
+
 // `lines_out` are the positions of the lines that aren't in service.
 pub fn Network.new(grid: Grid, lines_out: [Size]) -> Network {
+  claim result.is_of(grid, lines_out)
+
   var links = List<Link>()
   for index, line in grid.lines {
+    invariant every link in links {
+      link.line < index
+        and not lines_out.has(link.line)
+        and link.from < grid.towns.size
+        and link.to < grid.towns.size
+    }
+
+    invariant links.all_distinct(it => it.line)
+    invariant every line in 0..index {
+      lines_out.has(line) or any link in links { link.line == line }
+    }
+
     if lines_out.has(index) { continue }
     links.push(Link { line: index, from: grid.town_index(line.from), to: grid.town_index(line.to) })
   }
@@ -84,12 +121,36 @@ pub fn Network.new(grid: Grid, lines_out: [Size]) -> Network {
 data Link { line: Size, from: Size, to: Size }
 
 fn find_islands(town_count: Size, links: [Link]) -> List<List<Size>> {
+  proved require every link in links { link.from < town_count and link.to < town_count }
+  claim share_out(result, town_count)
+  claim every island in result, link in links { island.has(link.from) == island.has(link.to) }
+
   var islands = List<List<Size>>()
   for town in 0..town_count {
+    invariant every island in islands, member in island { member < town_count }
+    invariant every island in islands, link in links {
+      island.has(link.from) == island.has(link.to)
+    }
+
+    invariant every other in 0..town_count {
+      times_listed(other, islands) == if islands.any(island => island.has(other)) { 1 } else { 0 }
+    }
+
+    invariant every other in 0..town { islands.any(island => island.has(other)) }
+
     if islands.any(island => island.has(town)) { continue }
 
     var reached: List<Size> = [town]
     while links.first_where(it => reached.has(it.from) != reached.has(it.to)) is some(link) {
+      invariant reached.has(town)
+      invariant every member in reached {
+        member < town_count and not islands.any(island => island.has(member))
+      }
+
+      invariant every other in 0..town_count {
+        reached.count(it => it == other) == if reached.has(other) { 1 } else { 0 }
+      }
+
       reached.push(if reached.has(link.from) { link.to } else { link.from })
     }
 

@@ -1,0 +1,56 @@
+// Lemmas about sums and counts, for proofs that follow megawatts from one list to another.
+
+// Two lists whose items agree in turn have the same total.
+pub proof fn sums_agree<A: Exact, B: Exact>(a: [A], b: [B], f: fn(A) -> Int, g: fn(B) -> Int) {
+  require a.size == b.size, every i in 0..a.size { f(a[i]) == g(b[i]) }
+  claim a.sum(f) == b.sum(g)
+}
+
+pub proof fn sum_of_parts<A: Exact, B: Exact>(wholes: [A], parts: fn(A) -> [B], f: fn(B) -> Int) {
+  claim wholes.flat_map(parts).sum(f) == wholes.sum(whole => parts(whole).sum(f))
+}
+
+pub proof fn count_of_parts<A: Exact, B: Exact>(
+  wholes: [A],
+  parts: fn(A) -> [B],
+  passes: fn(B) -> Bool,
+) {
+  claim wholes.flat_map(parts).count(passes) == wholes.sum(whole => parts(whole).count(passes))
+}
+
+// If only one item passes a test, a sum over those that pass is just that item's.
+pub proof fn only_one<T: Exact>(items: [T], item: T, passes: fn(T) -> Bool, f: fn(T) -> Int) {
+  require items.count(passes) == 1, passes(item), any other in items { identical(other, item) }
+  claim every other in items { not passes(other) or identical(other, item) }
+  claim items.sum(it => if passes(it) { f(it) } else { 0 }) == f(item)
+}
+
+// If each item is in just one group, the groups' totals add up to the items'.
+pub proof fn sum_by_group<T: Exact, G: Exact>(
+  items: [T],
+  groups: [G],
+  is_in: fn(T, G) -> Bool,
+  f: fn(T) -> Int,
+) {
+  require every item in items { groups.count(group => is_in(item, group)) == 1 }
+  claim groups.sum(group => items.sum(item => if is_in(item, group) { f(item) } else { 0 }))
+    == items.sum(f)
+
+  prove every item in items {
+    f(item) == groups.sum(group => if is_in(item, group) { f(item) } else { 0 })
+  } by {
+    each_counts(groups, group => is_in(item, group), f(item))
+  }
+
+  sum_by_rows_or_columns(
+    items,
+    groups,
+    (item, group) => if is_in(item, group) { f(item) } else { 0 },
+    f,
+    group => items.sum(item => if is_in(item, group) { f(item) } else { 0 }),
+  )
+}
+
+proof fn each_counts<T: Exact>(items: [T], passes: fn(T) -> Bool, amount: Int) {
+  claim items.sum(it => if passes(it) { amount } else { 0 }) == amount * items.count(passes)
+}
