@@ -32,6 +32,7 @@ pub data Conditions {
 }
 
 pub data Hour {
+  before: ProofOnly<GridState>,
   conditions: Conditions,
   lines_out: List<Size>,
   network: Network,
@@ -101,22 +102,26 @@ pub spec fn Hour.is_in_merit_order(self, grid: Grid) -> Bool {
   }
 }
 
+pub spec fn Hour.is_run_on(self, grid: Grid) -> Bool {
+  @covers(grid)
+    and @is_in_merit_order(grid)
+    and every it in @runs() { is_as_given(it.unit, grid, @before, @conditions) }
+}
+
 pub fn run(grid: Grid, before: GridState, conditions: Conditions) -> Hour {
   require conditions.demand.size == grid.towns.size
-  claim result.conditions == conditions and result.covers(grid)
-  claim every it in result.runs() { is_as_given(it.unit, grid, before, conditions) }
-  claim result.is_in_merit_order(grid)
+  claim result.before == before and result.conditions == conditions and result.is_run_on(grid)
   claim if conditions.broken.is_empty() { result.trips() == 0 }
 
   units = merit_order(grid, before, conditions)
   broken_lines: List<Size> =
     conditions.broken.filter_map(name => grid.lines.find_where(line => line.name == name))
-  var hour = run_without(grid, broken_lines, units, conditions)
+  var hour = run_without(grid, before, broken_lines, units, conditions)
 
   // Switching a repaired line back in changes every flow. It waits if that would trip a generator.
   repaired = before.lines_out.filter(line => not broken_lines.has(line))
   if hour.trips() > 0 and not repaired.is_empty() {
-    cautious = run_without(grid, broken_lines + repaired, units, conditions)
+    cautious = run_without(grid, before, broken_lines + repaired, units, conditions)
     if cautious.trips() < hour.trips() { hour = cautious }
   }
 
@@ -165,9 +170,16 @@ fn merit_order(grid: Grid, before: GridState, conditions: Conditions) -> List<Un
   units.sorted_by(unit => unit.price())
 }
 
-fn run_without(grid: Grid, lines_out: [Size], units: [Unit], conditions: Conditions) -> Hour {
+fn run_without(
+  grid: Grid,
+  before: GridState,
+  lines_out: [Size],
+  units: [Unit],
+  conditions: Conditions,
+) -> Hour {
   proved require are_lined_up(units, grid, conditions), conditions.demand.size == grid.towns.size
-  claim result.conditions == conditions and result.covers(grid) and result.is_in_merit_order(grid)
+  claim result.before == before and result.conditions == conditions
+  claim result.covers(grid) and result.is_in_merit_order(grid)
   claim every it in result.runs() {
     any unit in units { it.unit.stands_for(unit) }
   }
@@ -184,7 +196,7 @@ fn run_without(grid: Grid, lines_out: [Size], units: [Unit], conditions: Conditi
     islands.push(balance_island(network, towns, units, conditions))
   }
 
-  hour = Hour { conditions, lines_out, network, islands }
+  hour = Hour { before: proof_only(before), conditions, lines_out, network, islands }
   proof islands_cover(hour, grid, units)
   hour
 }
