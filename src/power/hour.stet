@@ -42,6 +42,13 @@ pub data Hour {
 pub spec fn Hour.runs(self) -> [Run] { @islands.flat_map(it => it.runs) }
 pub spec fn Hour.supplies(self) -> [Supply] { @islands.flat_map(it => it.supplies) }
 
+// What each of the grid's generators made.
+pub spec fn Hour.outputs(self, grid: Grid) -> [Int] { grid.generators.map(it => @output_of(it)) }
+
+pub spec fn Hour.output_of(self, generator: Generator) -> Int {
+  @runs().sum(it => if it.unit.generator == generator { it.output } else { 0 })
+}
+
 // Whether each of the grid's towns is in just one island, with the hour's demand, and each of its
 // generators has just one run, in its own town's island.
 pub spec fn Hour.covers(self, grid: Grid) -> Bool {
@@ -228,6 +235,12 @@ pub fn Hour.island_of(self, town: Size) -> read Balance {
 
   @islands.first_where(island => island.supplies.any(it => it.town == town))
     else panic("every town is in an island")
+}
+
+pub fn Hour.supply_of(self, town: Size) -> Supply {
+  claim result.town == town and @supplies().has(result)
+
+  @island_of(town).supplies.first_where(it => it.town == town) else panic("it's in its own island")
 }
 
 pub fn Hour.run_of(self, generator: Generator) -> Run {

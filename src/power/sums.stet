@@ -54,3 +54,48 @@ pub proof fn sum_by_group<T: Exact, G: Exact>(
 proof fn each_counts<T: Exact>(items: [T], passes: fn(T) -> Bool, amount: Int) {
   claim items.sum(it => if passes(it) { amount } else { 0 }) == amount * items.count(passes)
 }
+
+// The same, where an item's group is a position in `totals`.
+pub proof fn sum_by_position<T: Exact, G: Exact>(
+  items: [T],
+  totals: [G],
+  position: fn(T) -> Int,
+  f: fn(T) -> Int,
+  g: fn(G) -> Int,
+) {
+  require every item in items { 0 <= position(item) < totals.size }
+  require every at, total in totals {
+    g(total) == items.sum(item => if position(item) == at { f(item) } else { 0 })
+  }
+
+  claim totals.sum(g) == items.sum(f)
+
+  all = range_list(0, totals.size)
+  prove every item in items { all.count(at => position(item) == at) == 1 } by {
+    prove all[position(item)] == position(item)
+    listed_once(all, position(item))
+  }
+
+  sum_by_group(items, all, (item, at) => position(item) == at, f)
+  sums_agree(totals, all, g, at => items.sum(item => if position(item) == at {
+    f(item)
+  } else {
+    0
+  }))
+}
+
+pub proof fn listed_once<T: Exact + Equal>(items: [T], item: T) {
+  require items.has(item),
+    every i in 0..items.size, j in 0..i { item != items[i] or item != items[j] }
+  claim items.count(other => item == other) == 1
+}
+
+pub proof fn only_at<T: Exact>(items: [T], at: Int, f: fn(T) -> Int) {
+  require 0 <= at < items.size, every i, item in items { i == at or f(item) == 0 }
+  claim items.sum(f) == f(items[at])
+}
+
+pub proof fn all_at<T: Exact>(items: [T], at: Int, f: fn(T) -> Int) {
+  require 0 <= at < items.size, items.sum(f) <= f(items[at]), every item in items { f(item) >= 0 }
+  claim every i, item in items { i == at or f(item) == 0 }
+}
