@@ -58,6 +58,7 @@ pub fn Run.relief(self) -> Megawatts { max(@output - @scheduled, 0) }
 // Whether the generator's limits, or else its fault, take it to `after` with this output.
 pub spec fn Run.leaves(self, after: Machine) -> Bool {
   after.output() == @output
+    and (@unit.offer is not none or @output > 0 or after is :cold)
     and if @unit.fault is none {
       limits_allow(@unit.generator, @unit.before, after)
     } else {
@@ -116,6 +117,8 @@ pub spec fn served_in(town: Int, supplies: [Supply]) -> Int {
 
 // A generator's place in the island's merit order.
 pub fn Balance.rank_of(self, generator: Generator) -> Size {
+  claim result < @runs.size and @runs[result].unit.generator == generator
+
   @runs.find_where(it => it.unit.generator == generator) else panic("it's in its town's island")
 }
 

@@ -113,12 +113,12 @@ pub spec fn Hour.is_run_on(self, grid: Grid) -> Bool {
   @covers(grid)
     and @is_in_merit_order(grid)
     and every it in @runs() { is_as_given(it.unit, grid, @before, @conditions) }
+    and (@conditions.broken.size > 0 or every it in @runs() { not it.unit.is_tripped() })
 }
 
 pub fn run(grid: Grid, before: GridState, conditions: Conditions) -> Hour {
   require conditions.demand.size == grid.towns.size
   claim result.before == before and result.conditions == conditions and result.is_run_on(grid)
-  claim if conditions.broken.is_empty() { result.trips() == 0 }
 
   units = merit_order(grid, before, conditions)
   broken_lines: List<Size> =
@@ -227,6 +227,8 @@ fn balance_island(
 }
 
 fn Hour.trips(self) -> Int {
+  claim (result == 0) == every it in @runs() { not it.unit.is_tripped() }
+
   @islands.sum(island => island.runs.count(it => it.unit.fault == :tripped))
 }
 

@@ -29,19 +29,48 @@ pub data Entry {
   turn_downs: List<TurnDown>,
 }
 
-pub fn Statement.new(grid: Grid, station: Str, hours: [Hour]) -> Statement {
-  claim result.revenue == result.entries.sum(it => it.revenue)
-  claim result.costs
-    == result.entries.sum(it => it.fuel_cost) + result.entries.sum(it => it.heating_cost)
-  claim result.earnings == result.revenue - result.costs
+// Whether it has one true entry for each of the station's generators in each hour, and no others.
+pub spec fn Statement.is_of(self, grid: Grid, hours: [Hour]) -> Bool {
+  every entry in @entries {
+    0 <= entry.hour < hours.size and entry.is_from(hours[entry.hour])
+  }
+    and every at in 0..hours.size, generator in grid.generators {
+      @entries.count(it => it.is_for(generator, at))
+        == if generator.station == @station { 1 } else { 0 }
+    }
+    and @revenue == @entries.sum(it => it.revenue)
+    and @costs == @entries.sum(it => it.fuel_cost) + @entries.sum(it => it.heating_cost)
+    and @earnings == @revenue - @costs
+}
 
-  generators = grid.generators.filter(it => it.station == station)
+pub spec fn Entry.is_for(self, generator: Generator, at: Int) -> Bool {
+  @generator == generator.name and @hour == at
+}
+
+pub spec fn Entry.is_from(self, done: Hour) -> Bool {
+  any island in done.islands, rank in 0..island.runs.size { @is_true_of(island, rank) }
+}
+
+pub spec fn Entry.is_true_of(self, island: Balance, rank: Int) -> Bool {
+  run = island.runs.get(rank) else return false
+  @records(run)
+    and @is_paid_for(run, island.runs)
+    and @is_charged_for(run)
+    and turn_down.explains(@turn_downs, island, rank)
+}
+
+pub fn Statement.new(grid: Grid, station: Str, hours: [Hour]) -> Statement {
+  claim result.station == station and result.is_of(grid, hours)
+
   var entries = List<Entry>()
   for at, done in hours {
-    for generator in generators {
-      island = done.island_of(grid.town_index(generator.town))
-      entries.push(Entry(grid, at, island, island.rank_of(generator)))
+    invariant every entry in entries { 0 <= entry.hour < at and entry.is_from(hours[entry.hour]) }
+    invariant every earlier in 0..hours.size, generator in grid.generators {
+      entries.count(it => it.is_for(generator, earlier))
+        == if earlier < at and generator.station == station { 1 } else { 0 }
     }
+
+    entries += hour_entries(grid, station, at, done)
   }
 
   revenue = entries.sum(it => it.revenue)
@@ -49,12 +78,32 @@ pub fn Statement.new(grid: Grid, station: Str, hours: [Hour]) -> Statement {
   Statement { station, revenue, costs, earnings: revenue - costs, entries }
 }
 
+fn hour_entries(grid: Grid, station: Str, at: Int, done: Hour) -> List<Entry> {
+  claim every entry in result { entry.hour == at and entry.is_from(done) }
+  claim every generator in grid.generators {
+    result.count(it => it.is_for(generator, at)) == if generator.station == station { 1 } else { 0 }
+  }
+
+  var entries = List<Entry>()
+  for next, generator in grid.generators {
+    invariant every entry in entries { entry.hour == at and entry.is_from(done) }
+    invariant every i, other in grid.generators {
+      entries.count(it => it.is_for(other, at))
+        == if i < next and other.station == station { 1 } else { 0 }
+    }
+
+    if generator.station != station { continue }
+    island = done.island_of(grid.town_index(generator.town))
+    entries.push(Entry(grid, at, island, island.rank_of(generator)))
+  }
+
+  entries
+}
+
 // The entry of the generator at `rank` in the island's merit order.
 fn Entry.new(grid: Grid, at: Int, island: Balance, rank: Size) -> Entry {
   require rank < island.runs.size
-  claim result.hour == at and result.records(island.runs[rank])
-  claim result.is_paid_for(island.runs[rank], island.runs)
-  claim result.is_charged_for(island.runs[rank])
+  claim result.hour == at and result.is_true_of(island, rank)
 
   // Nobody is paid more than they asked, or less than both that and a price that the grid chose.
   claim if result.offer is some(price) { result.rate <= price }

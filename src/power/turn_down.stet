@@ -19,6 +19,13 @@ fn TurnDown.new(mw: Int, reason: Reason, lines: [Text] = []) -> TurnDown {
   TurnDown { mw, reason, lines, explanation: reason.sentence }
 }
 
+// Whether the steps add up to all that the generator was turned down by, and each one is true.
+pub spec fn explains(steps: [TurnDown], balance: Balance, rank: Int) -> Bool {
+  run = balance.runs.get(rank) else return false
+  steps.sum(step => step.mw) == max(max(run.unit.before.output(), run.scheduled) - run.output, 0)
+    and every step in steps { step.mw > 0 and step.reason.is_true_of(balance, rank) }
+}
+
 // Whether a reason is true of the hour that the generator at `rank` had.
 pub spec fn Reason.is_true_of(self, balance: Balance, rank: Int) -> Bool {
   run = balance.runs.get(rank) else return false
@@ -49,10 +56,7 @@ spec fn is_held_back(balance: Balance, rank: Int) -> Bool {
 // The instructions to the generator at `rank` in the island's merit order.
 pub fn explain(grid: Grid, balance: Balance, rank: Size) -> List<TurnDown> {
   require rank < balance.runs.size
-  spec it = balance.runs[rank]
-  claim result.sum(step => step.mw)
-    == max(max(it.unit.before.output(), it.scheduled) - it.output, 0)
-  claim every step in result { step.mw > 0 and step.reason.is_true_of(balance, rank) }
+  claim explains(result, balance, rank)
 
   run = balance.runs[rank]
   proof if run.scheduled > run.output { short_of_schedule(balance, rank) }
