@@ -75,3 +75,41 @@ pub spec fn limits_allow(generator: Generator, before: Machine, after: Machine) 
 
   is_allowed and after.output() <= generator.capacity
 }
+
+// What those limits come to, over any number of hours or days: no change is more than the ramp, and
+// after being cold a generator makes nothing for its whole warm-up, even if it breaks meanwhile.
+pub proof fn limits_protect(generator: Generator, states: [Machine]) {
+  require every at in 1..states.size {
+    states[at] is :cold or limits_allow(generator, states[at - 1], states[at])
+  }
+
+  claim every at in 1..states.size {
+    if limits_allow(generator, states[at - 1], states[at]) {
+      -generator.ramp <= states[at].output() - states[at - 1].output() <= generator.ramp
+    }
+  }
+
+  claim every later in 0..states.size, earlier in 0..later {
+    if states[earlier] is :cold and states[later].output() > 0 {
+      later - earlier > generator.warm_up_hours
+    }
+  } by {
+    warms_hourly(generator, states, earlier, later)
+  }
+}
+
+proof fn warms_hourly(generator: Generator, states: [Machine], cold_at: Int, at: Int) {
+  require every i in 1..states.size {
+    states[i] is :cold or limits_allow(generator, states[i - 1], states[i])
+  }
+
+  require 0 <= cold_at <= at < states.size, states[cold_at] is :cold
+  decreases at
+  claim match states[at] {
+    :cold => true
+    :warming(hours) => hours <= at - cold_at
+    :warm(_) => at - cold_at > generator.warm_up_hours
+  }
+
+  if at > cold_at { warms_hourly(generator, states, cold_at, at - 1) }
+}
