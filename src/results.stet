@@ -113,6 +113,30 @@ pub fn play_day(
 ) -> Results {
   require league.seats.map(seat => seat.station) == league_grid.stations
 
+  // The day has the league's number, plans and breakdowns, and the outlook that it had beforehand.
+  claim any today: Day {
+    today.number == (old league).next_day
+      and today.offers == offers
+      and today.breakdowns == breakdowns
+      and demand.is_near(
+        today.demand,
+        demand.forecast(league_grid, (old league).outlook),
+        (old league).grid_state.demand,
+      )
+      and result.tells(league_grid, today, (old league).grid_state, league.grid_state)
+  }
+
+  // Each station is paid its own statement's earnings, and the seats are otherwise left alone.
+  claim league.seats.size == (old league).seats.size == result.statements.size
+  claim every i, seat in (old league).seats {
+    result.statements[i].station == seat.station
+      and league.seats[i].station == seat.station
+      and league.seats[i].shift == seat.shift
+      and league.seats[i].earnings == seat.earnings + result.statements[i].earnings
+  }
+
+  claim league.next_day == (old league).next_day + 1 and league.trainer == (old league).trainer
+
   expected = demand.forecast(league_grid, league.outlook)
   actual = demand.draw_actual(expected, league.grid_state.demand, edit rng)
   today = Day { number: league.next_day, demand: actual, offers, breakdowns }

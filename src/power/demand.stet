@@ -35,14 +35,49 @@ pub fn draw_outlook(edit rng: Rng) -> Outlook { Outlook.all[rng.below(Outlook.al
 const max_grid_error = 8
 const max_town_error = 2
 
+// Whether each town's demand is within a tenth of its forecast, or else is as low as it can fall
+// from the hour before, and never falls by more than a fifth.
+pub spec fn is_near(actual: DayDemand, expected: DayDemand, before: [Megawatts]) -> Bool {
+  actual.size == expected.size and every at, towns in actual {
+    is_near_in_hour(towns, expected[at], if at == 0 { before } else { actual[at - 1] })
+  }
+}
+
+spec fn is_near_in_hour(actual: [Megawatts], expected: [Megawatts], before: [Megawatts]) -> Bool {
+  actual.size == expected.size == before.size
+    and every town, mw in actual { is_near_in_town(mw, expected[town], before[town]) }
+}
+
+spec fn is_near_in_town(actual: Int, expected: Int, before: Int) -> Bool {
+  is_held_up = (actual - 1) * 5 < before * 4
+  actual * 5 >= before * 4
+    and actual * 10 >= expected * 9 - 5
+    and (actual * 10 <= expected * 11 + 5 or is_held_up)
+}
+
 // The real demand. The error wanders through the day, so a forecast tends to be wrong for hours at
 // a time. `before` is each town's demand in the hour before the first.
 pub fn draw_actual(expected: DayDemand, before: [Megawatts], edit rng: Rng) -> DayDemand {
+  require every towns in expected { towns.size == before.size }
+  claim is_near(result, expected, before)
+
   var grid_error = rng.between(-max_grid_error, max_grid_error), last = copy before
   var actual = DayDemand()
-  for towns in expected {
+  for at, towns in expected {
+    invariant actual.size == at and last == if at == 0 { before } else { actual[at - 1] }
+    invariant every i, hour in actual {
+      is_near_in_hour(hour, expected[i], if i == 0 { before } else { actual[i - 1] })
+    }
+
+    invariant last.size == before.size
+
+    spec previous = last
     grid_error = (grid_error + rng.between(-2, 2)).clamp(-max_grid_error, max_grid_error)
     for town, mw in towns {
+      invariant last.size == previous.size and every i, now in last {
+        if i < town { is_near_in_town(now, towns[i], previous[i]) } else { now == previous[i] }
+      }
+
       percent = 100 + grid_error + rng.between(-max_town_error, max_town_error)
       last[town] = limit_fall(last[town], (mw * percent + 50) / 100)
     }
