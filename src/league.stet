@@ -80,6 +80,16 @@ pub fn League.check_is_ahead(self, day: Int) {
   }
 }
 
+pub fn League.earnings(self) -> List<Int> { @seats.map(seat => seat.earnings) }
+
+pub fn League.set_shift(edit self, station: Str, shift: Person?) {
+  claim @earnings() == (old self).earnings()
+
+  for edit seat in @seats {
+    if seat.station == station { seat.shift = shift }
+  }
+}
+
 pub fn League.member_ids(self) -> List<Text> {
   [@trainer.id] + @seats.filter_map(seat => copy seat.shift?.id)
 }

@@ -38,11 +38,7 @@ pub const database = saved_state.Database<State>.new()
 // Gives a station to a shift, or back to the house. The last shift's plan goes with them.
 pub fn State.set_shift(edit self, id: Str, station: Str, shift: Person?) {
   @plans.remove((id, station))
-  _ = @leagues.update(id, league => {
-    for edit seat in league.seats {
-      if seat.station == station { seat.shift = shift }
-    }
-  })
+  _ = @leagues.update(id, league => league.set_shift(station, shift))
 }
 
 pub fn State.remove_league(edit self, id: Str) {
@@ -88,13 +84,16 @@ pub State is saved_state.Stored {
       role == :shift(station) or (role == :trainer and now is none)
     })
 
-    tx.guard_rule("only a station's shift writes its plan", by_shift)
+    kept_by_shift = tx.keeps_rule("only a station's shift writes its plan", by_shift)
+    proved require kept_by_shift
 
     own_breakdowns = breakdowns.all_changes(before.breakdowns, ((id, _), _, _) => {
       before.role(id, tx.user_id) == :trainer
     })
 
-    tx.guard_rule("only its trainer changes a league's breakdowns", own_breakdowns)
+    kept_own_breakdowns =
+      tx.keeps_rule("only its trainer changes a league's breakdowns", own_breakdowns)
+    proved require kept_own_breakdowns
 
     few_breakdowns = breakdowns.all_changes(before.breakdowns, ((id, _), _, _) => {
       breakdowns.count_under(id) <= max_pending_breakdowns
@@ -113,19 +112,40 @@ pub State is saved_state.Stored {
         and leagues.get(id)?.next_day == day + 1
     })
 
-    tx.guard_rule("a day's results are saved as it's run, and never change", are_final)
+    kept_are_final =
+      tx.keeps_rule("a day's results are saved as it's run, and never change", are_final)
+    proved require kept_are_final
 
     paid_once = leagues.all_changes(before.leagues, (id, old_row, new_row) => {
       (some(was), some(now)) = (old_row, new_row) else return true
-      paid = List.filled_by(now.seats.size, i => now.seats[i].earnings - was.seats[i].earnings)
-      if now.next_day == was.next_day { return paid.all(amount => amount == 0) }
+      if now.next_day == was.next_day { return true }
 
       stored = results.get((id, was.next_day)) else return false
       day = stored.read(private_rows.read_as(id)) else return false
-      now.next_day == was.next_day + 1 and paid == day.statements.map(it => it.earnings)
+      now.next_day == was.next_day + 1
+        and now.seats.size == was.seats.size == day.statements.size
+        and every i, it in day.statements {
+          now.seats[i].earnings - was.seats[i].earnings == it.earnings
+        }
     })
 
-    tx.guard_rule("earnings only move by the statements of the day that's run", paid_once)
+    kept_paid_once =
+      tx.keeps_rule("a day that's run pays each station what its statement says", paid_once)
+    proved require kept_paid_once
+
+    stands_overnight = leagues.all_changes(before.leagues, (_, old_row, new_row) => {
+      (some(was), some(now)) = (old_row, new_row) else return true
+      now.next_day != was.next_day
+        or (now.grid_state == was.grid_state
+          and now.outlook == was.outlook
+          and now.earnings() == was.earnings())
+    })
+
+    kept_stands_overnight = tx.keeps_rule(
+      "earnings, generators and the outlook only change as a day is run",
+      stands_overnight,
+    )
+    proved require kept_stands_overnight
 
     tx.guard_rule(
       "a trainer has at most 20 leagues",

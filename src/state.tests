@@ -89,6 +89,14 @@ test "earnings only move by the statements of the day that's run" {
   expect not is_allowed("tess", state => _ = state.leagues.update("0", it => it.next_day += 1))
 }
 
+test "a league's generators and its outlook only change as a day is run" {
+  expect not is_allowed("tess", state => _ = state.leagues.update("0", it => it.outlook = :hot))
+  expect not is_allowed(
+    "tess",
+    state => _ = state.leagues.update("0", it => it.grid_state.machines[0] = :cold),
+  )
+}
+
 test "a day's results are saved as it's run, and never change" {
   var played = sample()
   run_day(edit played)
