@@ -7,7 +7,7 @@ import server/verbs { Verbs }
 import ./access
 import ./power/day { Breakdown }
 import ./power/map { league_grid }
-import ./state { PendingBreakdown, database }
+import ./state { PendingBreakdown, State, database }
 
 pub fn add_routes(edit router: http.Router<Text>) {
   router.write("POST /leagues/:id/days/:day/breakdowns", add)
@@ -15,7 +15,13 @@ pub fn add_routes(edit router: http.Router<Text>) {
   router.write("DELETE /leagues/:id/breakdowns/:breakdown_id", withdraw)
 }
 
-data BreakdownView is Json { id: Text, day: Int, equipment: Text, from_hour: Int, until_hour: Int }
+pub data BreakdownView is Json {
+  id: Text,
+  day: Int,
+  equipment: Text,
+  from_hour: Int,
+  until_hour: Int,
+}
 
 fn view(id: Str, pending: PendingBreakdown) -> BreakdownView {
   Breakdown { equipment, from_hour, until_hour } = pending.breakdown
@@ -38,10 +44,14 @@ fn add(caller: SignedIn<Text>, request: Request, id: Str, day: Int, new: Breakdo
   })
 }
 
-data BreakdownList is Json { breakdowns: List<BreakdownView> }
+pub data BreakdownList is Json { breakdowns: List<BreakdownView> }
 
 fn list(caller: SignedIn<Text>, request: Request, id: Str) -> BreakdownList {
-  rows = database.read(request, state => access.viewer_for(state, caller, id).breakdowns(state))
+  database.read(request, state => breakdowns_for(state, caller, id))
+}
+
+pub fn breakdowns_for(state: State, caller: SignedIn<Text>, id: Str) -> BreakdownList {
+  rows = access.viewer_for(state, caller, id).breakdowns(state)
   BreakdownList { breakdowns: rows.map(((breakdown_id, pending)) => view(breakdown_id, pending)) }
 }
 

@@ -6,17 +6,26 @@ import server/verbs { Verbs }
 import ./access
 import ./power/demand { Outlook }
 import ./power/map { league_grid }
-import ./state { database }
+import ./state { State, database }
 
 pub fn add_routes(edit router: http.Router<Text>) {
   router.read("GET /grid", (_: Anyone) => http.json_of(200, league_grid))
   router.read("GET /leagues/:id/forecast", show_forecast)
 }
 
-data Forecast is Json { day: Int, outlook: Outlook, total: List<Int>, towns: Map<Text, List<Int>> }
+pub data Forecast is Json {
+  day: Int,
+  outlook: Outlook,
+  total: List<Int>,
+  towns: Map<Text, List<Int>>,
+}
 
 fn show_forecast(caller: SignedIn<Text>, request: Request, id: Str) -> Forecast {
-  league = database.read(request, state => access.viewer_for(state, caller, id).league)
+  database.read(request, state => forecast_for(state, caller, id))
+}
+
+pub fn forecast_for(state: State, caller: SignedIn<Text>, id: Str) -> Forecast {
+  league = access.viewer_for(state, caller, id).league
   if league.is_over() {
     fail error.conflict("the season is over", code: "season_over")
   }

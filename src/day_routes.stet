@@ -10,7 +10,7 @@ import ./power/day { Breakdown }
 import ./power/report { HourReport }
 import ./power/statement { Statement }
 import ./results { play_day }
-import ./state { database }
+import ./state { State, database }
 
 pub fn add_routes(edit router: http.Router<Text>) {
   router.write("POST /leagues/:id/days/:day/run", run)
@@ -51,19 +51,22 @@ fn run(caller: SignedIn<Text>, request: Request, id: Str, day: Int) -> Response 
   })
 }
 
-data DayReport is Json { day: Int, hours: List<HourReport> }
+pub data DayReport is Json { day: Int, hours: List<HourReport> }
 
 fn show_report(caller: SignedIn<Text>, request: Request, id: Str, day: Int) -> DayReport {
-  database.read(request, state => DayReport {
-    day,
-    hours: access.viewer_for(state, caller, id).hours(state, day),
-  })
+  database.read(request, state => report_for(state, caller, id, day))
 }
 
-data DayStatements is Json { day: Int, statements: List<Statement> }
+pub fn report_for(state: State, caller: SignedIn<Text>, id: Str, day: Int) -> DayReport {
+  DayReport { day, hours: access.viewer_for(state, caller, id).hours(state, day) }
+}
+
+pub data DayStatements is Json { day: Int, statements: List<Statement> }
 
 fn show_statements(caller: SignedIn<Text>, request: Request, id: Str, day: Int) -> DayStatements {
-  statements =
-    database.read(request, state => access.viewer_for(state, caller, id).statements(state, day))
-  DayStatements { day, statements }
+  database.read(request, state => statements_for(state, caller, id, day))
+}
+
+pub fn statements_for(state: State, caller: SignedIn<Text>, id: Str, day: Int) -> DayStatements {
+  DayStatements { day, statements: access.viewer_for(state, caller, id).statements(state, day) }
 }

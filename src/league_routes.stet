@@ -5,7 +5,7 @@ import server/http { Created, Reply, Request, Response, SignedIn }
 import server/verbs { Verbs }
 import ./access
 import ./league { League, LeagueName, Person }
-import ./state { database }
+import ./state { State, database }
 
 pub fn add_routes(edit router: http.Router<Text>) {
   router.write("POST /leagues", create)
@@ -17,7 +17,7 @@ pub fn add_routes(edit router: http.Router<Text>) {
 }
 
 // There's no `next_day` once the season is over.
-data LeagueView is Json {
+pub data LeagueView is Json {
   id: Text,
   name: Text,
   trainer: Text,
@@ -25,7 +25,7 @@ data LeagueView is Json {
   standings: List<Standing>,
 }
 
-data Standing { station: Text, shift: Text?, earnings: Int }
+pub data Standing { station: Text, shift: Text?, earnings: Int }
 
 fn view(id: Str, league: League) -> LeagueView {
   standings = league.seats
@@ -47,20 +47,26 @@ fn create(caller: SignedIn<Text>, request: Request, new: NewLeague) -> Response 
   })
 }
 
-type PageSize = Int where 1 <= it <= 200
-data Wanted is http.Query { from: Text = "", limit: PageSize = 50 }
-data LeaguePage is Json { leagues: List<LeagueView>, next: Text? }
+pub type PageSize = Int where 1 <= it <= 200
+pub data Wanted is http.Query { from: Text = "", limit: PageSize = 50 }
+pub data LeaguePage is Json { leagues: List<LeagueView>, next: Text? }
 
 fn list(caller: SignedIn<Text>, request: Request, wanted: Wanted) -> LeaguePage {
-  database.read(request, state => {
-    own = state.leagues.all_with_key(it => it.member, caller.id)
-    page = own.page(wanted.from, wanted.limit, (id, league) => view(id, league))
-    LeaguePage { leagues: page.items, next: page.next }
-  })
+  database.read(request, state => leagues_for(state, caller, wanted))
+}
+
+pub fn leagues_for(state: State, caller: SignedIn<Text>, wanted: Wanted) -> LeaguePage {
+  own = state.leagues.all_with_key(it => it.member, caller.id)
+  page = own.page(wanted.from, wanted.limit, (id, league) => view(id, league))
+  LeaguePage { leagues: page.items, next: page.next }
 }
 
 fn show(caller: SignedIn<Text>, request: Request, id: Str) -> LeagueView {
-  database.read(request, state => view(id, access.viewer_for(state, caller, id).league))
+  database.read(request, state => league_for(state, caller, id))
+}
+
+pub fn league_for(state: State, caller: SignedIn<Text>, id: Str) -> LeagueView {
+  view(id, access.viewer_for(state, caller, id).league)
 }
 
 fn delete(caller: SignedIn<Text>, request: Request, id: Str) -> Response {

@@ -18,6 +18,7 @@ import ./briefing_routes
 import ./day_routes
 import ./league_routes
 import ./plan_routes
+import ./privacy
 import ./state { database }
 
 // A league's private rows can only be opened for one of its members.
@@ -32,7 +33,8 @@ fn add_routes(edit router: http.Router<Text>) {
   add_play_routes(edit router)
 }
 
-// A new route goes here, where the test of secrets in main.tests will find it.
+// A new route goes here, where the test of secrets in main.tests will find it. A GET also needs a
+// proof in privacy.stet.
 fn add_play_routes(edit router: http.Router<Text>) {
   accounts.add_routes(edit router)
   league_routes.add_routes(edit router)

@@ -7,7 +7,7 @@ import server/verbs { Verbs }
 import ./access
 import ./plan { Flaw, Plan, find_flaw, house_offers }
 import ./power/day { Offer }
-import ./state { database }
+import ./state { State, database }
 
 pub fn add_routes(edit router: http.Router<Text>) {
   router.read("GET /leagues/:id/stations/:station/plan", show)
@@ -15,13 +15,15 @@ pub fn add_routes(edit router: http.Router<Text>) {
 }
 
 // The house's plan has no day.
-data PlanView is Json { day: Int?, offers: List<Offer> }
+pub data PlanView is Json { day: Int?, offers: List<Offer> }
 
 fn show(caller: SignedIn<Text>, request: Request, id: Str, station: Str) -> PlanView {
-  database.read(request, state => {
-    plan = access.viewer_for(state, caller, id).plan(state, station)
-    PlanView { day: plan?.day, offers: plan?.offers else house_offers(station) }
-  })
+  database.read(request, state => plan_for(state, caller, id, station))
+}
+
+pub fn plan_for(state: State, caller: SignedIn<Text>, id: Str, station: Str) -> PlanView {
+  plan = access.viewer_for(state, caller, id).plan(state, station)
+  PlanView { day: plan?.day, offers: plan?.offers else house_offers(station) }
 }
 
 data NewPlan is Json { day: Int, offers: List<Offer> }
