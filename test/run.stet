@@ -19,7 +19,7 @@ data Plan is Json { day: Int, offers: List<Offer> }
 data Breakdown is Json { equipment: Text, from_hour: Int }
 data Hour { demand: Int, unserved: Int, broken: List<Text> }
 data Report is Json { hours: List<Hour> }
-data Entry { hour: Int, generator: Text, output: Int }
+data Entry { hour: Int, generator: Text, status: Text, output: Int }
 data Statement { earnings: Int, entries: List<Entry> }
 data Statements is Json { statements: List<Statement> }
 data Standing { earnings: Int }
@@ -90,7 +90,9 @@ fn audit_season(trainer: web.Client, id: Str, grid: Grid) {
 
     for generator in grid.generators {
       for entry in entries.filter(it => it.generator == generator.name) {
-        is_excused = entry.output == 0 and not hours[entry.hour].broken.is_empty()
+        broken = hours[entry.hour].broken
+        is_excused = entry.output == 0
+          and (broken.has(generator.name) or (entry.status == "tripped" and not broken.is_empty()))
         if last_outputs.get(generator.name) is some(last) and not is_excused {
           if (entry.output - last).abs() > generator.ramp { panic("a generator ramped too fast") }
         }
