@@ -176,7 +176,6 @@ fn Area.balance_with_trips(self, units: [Unit]) -> Balance {
   var kept =
     units.map(unit => if unit.window().floor > 0 { Unit { ..unit, fault: :tripped } } else { unit })
   while @first_needless_trip(kept) is some(at) {
-    invariant kept.size == units.size
     invariant every i, unit in kept {
       unit.stands_for(units[i])
         and (not unit.is_tripped() or unit.before.output() > unit.generator.ramp)

@@ -65,11 +65,6 @@ pub fn draw_actual(expected: DayDemand, before: [Megawatts], edit rng: Rng) -> D
   var actual = DayDemand()
   for at, towns in expected {
     invariant actual.size == at and last == if at == 0 { before } else { actual[at - 1] }
-    invariant every i, hour in actual {
-      is_near_in_hour(hour, expected[i], if i == 0 { before } else { actual[i - 1] })
-    }
-
-    invariant last.size == before.size
 
     spec previous = last
     grid_error = (grid_error + rng.between(-2, 2)).clamp(-max_grid_error, max_grid_error)

@@ -71,11 +71,7 @@ pub fn Island.exports(self, amounts: [Int]) -> List<Int> {
   claim result == @exact_exports(amounts)
 
   var exports = List.filled(@network.town_count, 0)
-  for done, load in @loads {
-    invariant every town, mw in exports { mw == -demand_in(town, @loads[..done]) }
-
-    exports[load.town] -= load.demand
-  }
+  for load in @loads { exports[load.town] -= load.demand }
 
   for done, source in @sources {
     invariant every town, mw in exports {
@@ -182,8 +178,6 @@ fn Island.cheaper_neighbor(self, amounts: [Int]) -> List<Int>? {
   claim if result is none { @wastes_nothing(amounts) }
 
   for dearer in reverse 0..@sources.size {
-    invariant every from in dearer..amounts.size, to in 0..from { @is_stuck(amounts, from, to) }
-
     if amounts[dearer] == @sources[dearer].floor { continue }
     for cheaper in 0..dearer {
       invariant every to in 0..cheaper { @is_stuck(amounts, dearer, to) }

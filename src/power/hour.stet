@@ -154,7 +154,6 @@ fn merit_order(grid: Grid, before: GridState, conditions: Conditions) -> List<Un
 
   var units = List<Unit>()
   for i, generator in grid.generators {
-    invariant units.size == i
     invariant every j, unit in units {
       unit.generator == grid.generators[j]
         and is_on(grid, unit)
@@ -194,6 +193,7 @@ fn run_without(
   network = Network(grid, lines_out)
   var islands = List<Balance>()
   for done, towns in network.islands {
+    // Each island so far has its own towns' demand and generators.
     invariant islands.size == done
     invariant every i, island in islands {
       is_island_of(island, network, network.islands[i], conditions)
@@ -270,11 +270,6 @@ pub fn Hour.state_after(self, grid: Grid) -> GridState {
   claim @ends_in(grid, result) and result.demand == @conditions.demand
 
   runs = grid.generators.map(generator => @run_of(generator))
-  prove every it in @runs(), i, generator in grid.generators {
-    generator != it.unit.generator or it == runs[i]
-  } by {
-    sums.only_one(@runs(), runs[i], other => other.unit.generator == generator, _ => 0)
-  }
 
   GridState {
     machines: runs.map(it => it.after()),

@@ -20,11 +20,7 @@ pub fn Branch.scaled_flow(self, exports: [Int]) -> Int {
   claim result == @exact_flow(exports)
 
   var flow = 0
-  for town, share in @shares {
-    invariant flow == range_list(0, town).sum(at => @shares[at] * (exports.get(at) else 0))
-
-    flow += share * exports[town]
-  }
+  for town, share in @shares { flow += share * exports[town] }
 
   flow
 }

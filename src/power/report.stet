@@ -110,7 +110,6 @@ pub fn HourReport.new(grid: Grid, at: Int, done: Hour) -> HourReport {
   var demand = 0, generated = 0, unserved = 0, cuts = List<Cut>()
   for i, island in done.islands {
     invariant demand == done.islands[..i].sum(part => part.supplies.sum(it => it.demand))
-    invariant generated == done.islands[..i].sum(part => part.runs.sum(it => it.output))
     invariant unserved == done.islands[..i].sum(part => part.supplies.sum(it => it.unserved))
     invariant generated + unserved == demand and cuts.sum(cut => cut.mw) == unserved
 

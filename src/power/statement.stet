@@ -65,10 +65,6 @@ pub fn Statement.new(grid: Grid, station: Str, hours: [Hour]) -> Statement {
   var entries = List<Entry>()
   for at, done in hours {
     invariant every entry in entries { 0 <= entry.hour < at and entry.is_from(hours[entry.hour]) }
-    invariant every earlier in 0..hours.size, generator in grid.generators {
-      entries.count(it => it.is_for(generator, earlier))
-        == if earlier < at and generator.station == station { 1 } else { 0 }
-    }
 
     entries += hour_entries(grid, station, at, done)
   }
@@ -86,7 +82,6 @@ fn hour_entries(grid: Grid, station: Str, at: Int, done: Hour) -> List<Entry> {
 
   var entries = List<Entry>()
   for next, generator in grid.generators {
-    invariant every entry in entries { entry.hour == at and entry.is_from(done) }
     invariant every i, other in grid.generators {
       entries.count(it => it.is_for(other, at))
         == if i < next and other.station == station { 1 } else { 0 }

@@ -36,12 +36,6 @@ pub proof fn sum_by_group<T: Exact, G: Exact>(
   claim groups.sum(group => items.sum(item => if is_in(item, group) { f(item) } else { 0 }))
     == items.sum(f)
 
-  prove every item in items {
-    f(item) == groups.sum(group => if is_in(item, group) { f(item) } else { 0 })
-  } by {
-    each_counts(groups, group => is_in(item, group), f(item))
-  }
-
   sum_by_rows_or_columns(
     items,
     groups,
@@ -49,10 +43,6 @@ pub proof fn sum_by_group<T: Exact, G: Exact>(
     f,
     group => items.sum(item => if is_in(item, group) { f(item) } else { 0 }),
   )
-}
-
-proof fn each_counts<T: Exact>(items: [T], passes: fn(T) -> Bool, amount: Int) {
-  claim items.sum(it => if passes(it) { amount } else { 0 }) == amount * items.count(passes)
 }
 
 // The same, where an item's group is a position in `totals`.
@@ -73,15 +63,9 @@ pub proof fn sum_by_position<T: Exact, G: Exact>(
   all = range_list(0, totals.size)
   prove every item in items { all.count(at => position(item) == at) == 1 } by {
     prove all[position(item)] == position(item)
-    listed_once(all, position(item))
   }
 
   sum_by_group(items, all, (item, at) => position(item) == at, f)
-  sums_agree(totals, all, g, at => items.sum(item => if position(item) == at {
-    f(item)
-  } else {
-    0
-  }))
 }
 
 pub proof fn listed_once<T: Exact + Equal>(items: [T], item: T) {
@@ -90,11 +74,13 @@ pub proof fn listed_once<T: Exact + Equal>(items: [T], item: T) {
   claim items.count(other => item == other) == 1
 }
 
+// If every other item counts for nothing, the sum is this one's.
 pub proof fn only_at<T: Exact>(items: [T], at: Int, f: fn(T) -> Int) {
   require 0 <= at < items.size, every i, item in items { i == at or f(item) == 0 }
   claim items.sum(f) == f(items[at])
 }
 
+// The converse, where no item is negative.
 pub proof fn all_at<T: Exact>(items: [T], at: Int, f: fn(T) -> Int) {
   require 0 <= at < items.size, items.sum(f) <= f(items[at]), every item in items { f(item) >= 0 }
   claim every i, item in items { i == at or f(item) == 0 }

@@ -94,8 +94,8 @@ proof fn run_is_step(
   claim i < done.before.machines.size and i < after.machines.size
   claim is_step(entry, grid.generators[i], today, done.before.machines[i], after.machines[i])
 
-  prove done.before.machines.get(i) == run.unit.before and done.conditions.offers[i] == entry.offer
-  prove run.leaves(after.machines[i])
+  // The run began in the hour's first state, and left the generator in the next one.
+  prove done.before.machines.get(i) == run.unit.before and run.leaves(after.machines[i])
   prove if run.unit.is_tripped() { today.breaks(done.conditions.broken[0], entry.hour) }
 }
 
@@ -166,9 +166,5 @@ proof fn entries_keep_limits(
   } by {
     follows_history(results, grid, today, from, hours, to, i)
     prove hours[0].runs().count(it => it.unit.generator == generator) == 1
-    prove any run in hours[0].runs() { run.unit.generator == generator }
-    prove from.machines.get(i) == history(hours, to, i)[0]
-    prove hours[23].ends_in(grid, to)
-    prove to.machines.get(i) == history(hours, to, i)[hours_per_day]
   }
 }

@@ -41,7 +41,6 @@ proof fn islands_cover(hour: Hour, grid: Grid, units: [Unit]) {
     hour.runs().count(it => it.unit.generator == generator) == 1
   } by {
     if units.first_where(it => it.generator == generator) is some(unit) {
-      prove unit.town < grid.towns.size
       runs_once(hour.islands, hour.network.islands, units, unit)
     }
   }
@@ -67,8 +66,6 @@ proof fn island_keeps_units(
   prove every later in 0..own.size, earlier in 0..later {
     is_ahead(own[earlier], own[later], grid, conditions.reverses_ties)
   }
-
-  prove every i, it in island.runs { units.has(own[i]) and it.unit.stands_for(own[i]) }
 }
 
 // A unit has a run in each island that has its town, and just one has.
@@ -83,7 +80,6 @@ proof fn runs_once(islands: [Balance], groups: [List<Size>], units: [Unit], unit
     island.runs.count(it => it.unit.generator == unit.generator)
       == groups[i].count(it => it == unit.town)
   } by {
-    prove groups[i].count(it => it == unit.town) <= 1
     runs_in_own_island(island, groups[i], units, unit)
   }
 
@@ -103,12 +99,6 @@ proof fn runs_in_own_island(island: Balance, towns: [Size], units: [Unit], unit:
     == if towns.has(unit.town) { 1 } else { 0 }
 
   own = units.filter(it => towns.has(it.town))
-  sums.only_one(
-    units,
-    unit,
-    it => it.generator == unit.generator,
-    it => if towns.has(it.town) { 1 } else { 0 },
-  )
   prove island.runs.count(it => it.unit.generator == unit.generator)
     == own.count(it => it.generator == unit.generator)
 }

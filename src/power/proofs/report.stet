@@ -30,12 +30,6 @@ proof fn supplied_once(done: Hour, grid: Grid, town: Int) {
   require done.covers(grid), 0 <= town < grid.towns.size
   claim done.supplies().count(it => it.town == town) == 1
 
-  prove every i, island in done.islands {
-    island.supplies.count(it => it.town == town) == done.network.islands[i].count(it => it == town)
-  }
-
-  prove times_listed(town, done.network.islands) == 1
-
   sums.count_of_parts(done.islands, it => it.supplies, it => it.town == town)
   sums.sums_agree(
     done.islands,
@@ -58,8 +52,6 @@ proof fn shows_its_supply(done: Hour, grid: Grid, town: Int, shown: TownReport) 
     it => it.town == town and it.demand == shown.demand and it.unserved == shown.unserved
   ) is some(supply) {
     sums.only_one(done.supplies(), supply, it => it.town == town, it => it.demand)
-    sums.only_one(done.supplies(), supply, it => it.town == town, it => it.unserved)
-    sums.only_one(done.supplies(), supply, it => it.town == town, it => it.demand - it.unserved)
   }
 }
 
@@ -83,7 +75,6 @@ proof fn towns_add_up(done: Hour, grid: Grid, towns: [TownReport]) {
     shows_its_supply(done, grid, town, shown)
   }
 
-  prove every it in supplies { it.town < towns.size }
   sums.sum_by_position(supplies, done.conditions.demand, it => it.town, it => it.demand, mw => mw)
   sums.sum_by_position(supplies, towns, it => it.town, it => it.unserved, it => it.unserved)
   sums.sum_of_parts(done.islands, it => it.supplies, it => it.demand)
@@ -121,25 +112,12 @@ proof fn generated_in_town(done: Hour, grid: Grid, town: Int) {
       and (it.unit.town == town) == (it.unit.generator.town == name)
   }
 
-  prove every it in runs {
-    grid.generators.count(generator => it.unit.generator == generator) == 1
-  } by {
-    sums.listed_once(grid.generators, it.unit.generator)
-  }
-
   sums.sum_by_group(
     runs,
     grid.generators,
     (it, generator) => it.unit.generator == generator,
     it => if it.unit.town == town { it.output } else { 0 },
   )
-  prove every generator in grid.generators {
-    runs.sum(it => if it.unit.generator == generator {
-      if it.unit.town == town { it.output } else { 0 }
-    } else {
-      0
-    }) == if generator.town == name { done.output_of(generator) } else { 0 }
-  }
 
   sums.sums_agree(
     range_list(0, grid.generators.size),
@@ -213,10 +191,7 @@ proof fn shortage_is_cut(balance: Balance) {
   (scheduled, count) = (balance.dispatch.scheduled, balance.runs.size)
   sums.sums_agree(scheduled[..count], balance.runs, mw => mw, it => it.scheduled)
   prove scheduled.sum() == scheduled[..count].sum() + scheduled[count..].sum()
-  prove every mw in scheduled[count..] { mw >= 0 }
   if scheduled[count..].find_where(mw => mw > 0) is some(cut) {
-    prove scheduled[count + cut] != balance.island.sources[count + cut].floor
     prove every it in balance.runs { it.output <= it.scheduled }
-    sum_le(balance.runs, it => it.output, it => it.scheduled)
   }
 }
