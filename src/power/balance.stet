@@ -34,12 +34,36 @@ pub spec fn Unit.stands_for(self, given: Unit) -> Bool {
 
 pub spec fn Unit.is_tripped(self) -> Bool { @fault is some(:tripped) }
 
-pub fn Unit.window(self) -> Window { @before.window(@generator, @status()) }
+// Whether it's offered and sound, and has warmed up for long enough.
+spec fn Unit.is_ready(self) -> Bool {
+  is_warm = match @before {
+    :cold => @generator.warm_up_hours == 0
+    :warming(hours) => hours >= @generator.warm_up_hours
+    :warm(_) => true
+  }
+
+  is_warm and @offer is not none and @fault is none
+}
+
+pub fn Unit.window(self) -> Window {
+  // Nothing but its ramp and its capacity holds a generator back, or keeps it from turning down.
+  claim if @is_ready() {
+    result.ceiling == min(@before.output() + @generator.ramp, @generator.capacity)
+  }
+
+  claim result.floor == if @fault is none { max(@before.output() - @generator.ramp, 0) } else { 0 }
+
+  @before.window(@generator, @status())
+}
 
 // What a generator makes while it stops, outside its plan, is sold at the cost of the fuel.
 pub fn Unit.price(self) -> Price { @offer else @generator.fuel_cost }
 
 fn Unit.source(self) -> Source {
+  claim result.town == @town
+    and result.floor == @window().floor
+    and result.ceiling == @window().ceiling
+
   Window { floor, ceiling } = @window()
   Source { town: @town, price: @price(), floor, ceiling }
 }
@@ -205,6 +229,8 @@ fn Area.first_needless_trip(self, units: [Unit]) -> Size? {
 }
 
 fn with_trip_undone(units: [Unit], at: Size) -> List<Unit> {
+  claim at < units.size and result == units.with_item_at(at, Unit { ..units[at], fault: none })
+
   var undone = copy units
   undone[at].fault = none
   undone
