@@ -19,9 +19,10 @@
 3. No line carries more than its limit. An overload that can't be relieved cuts demand, and is
    reported.
 4. Dearer power is never taken in place of mine, unless a line or a generator's limits force it.
-5. I'm given the reason for every megawatt that I'm told to turn down.
+5. I'm given a true reason for every megawatt that I'm told to turn down.
 6. A day is run once and paid once, and its results never change.
 7. No rival sees or changes my plan, and no shift knows of a breakdown or the real demand in advance.
+8. A day is run on the outlook that its forecast showed.
 
 ## Other rules
 - A shift is one account. Any trainer may seat any member by name, and that member may leave. Nobody
@@ -35,12 +36,17 @@
 - Equal prices are taken in the order of the grid's generators on odd days, and in reverse on even.
 - Output that's only taken because a generator can't fall faster is paid no more than the dearest
   offer that was chosen on its part of the grid in that hour, or its fuel cost if none was.
+- A generator pays for heating in each hour that it's offered and sound, or still generating, and
+  for a start if it was cold before that.
 - Output outside a plan is paid its fuel cost at most. Nothing is paid for being turned down, and
   nobody is fined for a cut.
 - If a generator's stopping would overload a line beyond relief, it's `easing`: it stays on, and
-  falls by at least a fifth each hour.
-- A fall in output that had several causes is given one of them, and that one is true of its hour.
-  If the lines gave a generator's share to dearer power, that's an `overload`.
+  falls by at least a fifth each hour. So does any other that's stopping on that part of the grid,
+  and so do they all in an hour when a generator there trips.
+- A fall in output that had several causes is all put down to one of them. If the lines gave a
+  generator's share to dearer power, that's an `overload`.
+- If not all the generators can stay on after a breakdown, they're kept cheapest first, for as long
+  as any one more fits. The rest trip.
 - A generator that broke or tripped is cold. If its plan still offers it, it pays for another start
   and warms up again.
 - A repaired line stays `out` for as long as switching it back in would trip a generator.

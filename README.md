@@ -82,31 +82,60 @@ These are under `/leagues/:id`, and give 404 to anyone outside that league:
 
 ## What's checked
 
-**Proved**
-- In each hour's report, the MW generated plus those unserved equal the demand. That this covers
-  every town, and matches the statements, is only tested.
-- In any one hour, a generator that hasn't broken or tripped keeps to its warm-up, ramp and capacity.
-  Handing its state on to the next hour is only tested.
-- The schedule takes a generator above its least only once all those ahead of it are at their most,
-  and it stands if no line is overloaded. Putting them in order of price is only tested.
-- A generator's instructions to turn down add up to exactly what it was turned down by. That each
-  gives the right reason is only tested.
-- A generator is never paid over its offer, and a statement's earnings are its entries' revenue less
-  their costs. The costs themselves are only tested.
+**Proved of each day's reports and statements** (`play_day` in src/results.stet). These cover every
+day that runs to its end. That a day always does is only tested.
+- Each hour's report has every town's real demand. The MW that the statements pay for, plus those
+  unserved, equal that demand exactly, and the cuts add up to what's unserved.
+- Short of breaking or tripping, a generator keeps to its warm-up, ramp and capacity from each hour
+  to the next. A day begins in the state that the league had, and leaves it the state that it ends
+  in.
+- Each reported flow is within its line's limit. It's what the statements' outputs and the demand
+  served put on that line, to the nearest tenth. Which lines are out, which towns the rest join,
+  and each town's share of a line are only tested.
+- Generators are scheduled in order of price. Ties go in the grid's order on odd days, and in
+  reverse on even ones. No single MW could move to a cheaper generator, or from a cut to any
+  generator, without breaking a generator's limit or a line's.
+- A generator's instructions to turn down add up to exactly what it was turned down by, and each
+  reason is true of its hour. Which lines an `overload` names is only tested.
+- Each generator has one entry an hour, with its plan's price. Its rate, fuel, starts and heating
+  are exactly as NOTES.md says, and its station is paid the sum.
+- The real demand is within about 10% of the forecast for the outlook that the league had before the
+  day, unless it's higher because it can't fall faster.
+
+**Proved of each part of the grid** (`Area.balance` in src/power/balance.stet)
+- A generator only trips if it can't stop within the hour, and the solver finds no dispatch that
+  keeps it on beside those that stayed. That the solver misses none is only tested.
+
+**Proved of every route,** and checked at each change too (src/state.stet)
+- A day's results never change, and a day pays each station once, by its statement. Nothing but
+  running a day changes a league's earnings, its generators' state or its outlook.
+- Only a station's shift writes its plan, though the trainer can drop it. Only the trainer changes
+  the breakdowns.
+
+**Proved of secrets** (src/access.stet and src/privacy.stet)
 - A shift's request for a rival's plan or for the coming breakdowns is refused, and its list of
-  statements has only its own. That no route gives them away by other means is only tested.
+  statements has only its own.
+- No GET's reply or refusal depends on a rival's plan, or for anyone but the trainer, on a breakdown
+  to come. That leaves out timing, the replies to writes, and another league's list of breakdowns.
+  It trusts each handler to pass its real caller.
 
 **Checked at run time**
-- Every dispatch is checked in exact arithmetic against every line's limit.
+- The limits of lines hold because every dispatch is checked in exact arithmetic before it's used.
 - A day in which a generator would trip with nothing broken fails, and saves nothing.
-- Every change to the data is checked: a day is paid once, results never change, and only a
-  station's shift writes its plan.
+- Only its trainer changes a league, though a shift may leave. Nobody has two roles in one, and the
+  quotas on leagues and breakdowns hold.
 
 **Only tested**
-- The flows obey Kirchhoff's laws, and every cut is reported with its cause.
-- Dearer power only displaces cheaper power for the sake of a full line.
+- The flows obey Kirchhoff's laws, and each cut and each relieved line is reported with its cause.
+- A generator only trips in an hour when something near it newly breaks.
 - Relief cuts as little as it can, and then costs as little. It's solved in fractions and then
   rounded, so it can cut a megawatt or so more than the best whole numbers would.
+- The routes show the forecast that a day is then run on, run it with the standing plans and that
+  day's breakdowns, and save and show what came of it.
+- A rival learns no secret from the reply to a write, and leagues are kept apart.
 - Days and earnings survive crashes, retries and races.
+
+src/audit.tests checks drawn days from their reports and statements alone, with its own power flow
+and its own rules of pay. test/run.stet plays and audits a whole season on the built server.
 
 The simulation is in src/power/, which knows nothing of HTTP or storage. Start at day.stet.
