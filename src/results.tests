@@ -11,14 +11,24 @@ test "on a first day that's left to the house, lines fill up but the lights stay
   expect league.next_day == 2 and league.seats.all(seat => seat.earnings > 0)
 }
 
-// At night the house's coal is enough, and cedar's and damson's cost the same.
+// Whether, in each hour, `second`'s coal is only scheduled above its least once `first`'s is at its
+// most.
+fn takes_coal_first(first: Statement, second: Statement) -> Bool {
+  every hour in 1..24 {
+    first.entries[hour * 3].scheduled == min(first.entries[hour * 3 - 3].output + 32, 160)
+      or second.entries[hour * 3].scheduled == max(second.entries[hour * 3 - 3].output - 32, 0)
+  }
+}
+
+// The house asks the same for cedar's coal and for damson's, and at night it doesn't need both.
 test "a league's ties go one way on its odd days, and the other way on its even days" (seed: u64) {
   var league = League("Winter", Person { id: "t", name: "tess" }), rng = random.new(seed)
   offers = league_grid.stations.flat_map(station => house_offers(station))
-  for winner_is_cedar in [true, false, true, false] {
-    statements = play_day(edit league, offers, [], edit rng).statements
-    coal_at_three = statements.map(it => it.entries[3 * 3].scheduled)
-    expect (coal_at_three[2] > coal_at_three[3]) == winner_is_cedar
+  for is_odd in [true, false, true, false] {
+    [_, _, cedar, damson] =
+      play_day(edit league, offers, [], edit rng).statements else panic("there are four stations")
+    expect takes_coal_first(cedar, damson) == is_odd
+    expect takes_coal_first(damson, cedar) == not is_odd
   }
 }
 
