@@ -25,6 +25,23 @@ test "an overload that can't be relieved is reported with its cut" {
   expect cut.cuts == [Cut { mw: 50, reason: :overload, lines: ["a-c"], explanation }]
 }
 
+// With a-c broken, all of c's power comes by b-c. Taking b's in place of a's relieves a-b.
+test "a line that a shift of output relieved isn't blamed for another line's cut" {
+  var chain = copy pair
+  chain.lines[0].limit = 50
+  chain.lines[2].limit = 100
+  conditions = Conditions {
+    demand: [0, 0, 200],
+    offers: [10, 20],
+    broken: ["a-c"],
+    reverses_ties: false,
+  }
+
+  cut = HourReport(chain, 0, hour.run(chain, GridState.cold(chain), conditions))
+  expect cut.cuts.map(it => (it.mw, it.lines)) == [(100, ["b-c"])]
+  expect cut.lines.map(it => it.state) == [:relieved, :out, :cut_demand]
+}
+
 test "a shortage isn't blamed on a line" {
   expect report(400, [10, none]).cuts.map(it => (it.reason, it.mw))
     == [(:shortage, 100), (:overload, 150)]
