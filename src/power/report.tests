@@ -1,6 +1,8 @@
+import ./dispatch { Island }
 import ./grid { Megawatts, Price }
 import ./hour { Conditions, GridState }
 import ./samples { generator_at, random_hours, triangle }
+import ./simplex { Bounds, Constraint, Variable }
 
 const pair = triangle(100, [generator_at("a"), generator_at("b")])
 
@@ -66,6 +68,56 @@ test "no line is ever over its limit, and every cut is explained" (seed: u64) {
     // A line that's blamed really is full.
     for line in reported.lines.filter(it => it.state is :cut_demand) {
       expect line.flow.units.abs() >= (line.limit - 1) * 10
+    }
+  }
+}
+
+// The most that the generators could supply, in fractions, if the `lifted` lines had no limits.
+fn most_supplied(balance: Balance, lifted: [Size]) -> F64 {
+  Island { sources, loads, network } = balance.island
+  demand = F64(loads.sum(it => it.demand))
+  var constraints: List<Constraint> = [
+    Constraint { weights: sources.map(_ => 1.0), bounds: Bounds { low: demand, high: demand } },
+  ]
+  for Branch { line, limit, shares, scale } in network.branches {
+    if lifted.has(line) { continue }
+    drawn = F64(loads.sum(it => shares[it.town] * it.demand)) / F64(scale)
+    constraints.push(Constraint {
+      weights: sources.map(it => F64(shares[it.town]) / F64(scale)),
+      bounds: Bounds { low: drawn - F64(limit), high: drawn + F64(limit) },
+    })
+  }
+
+  variables = List.filled_by(sources.size, i => Variable {
+    cost: if i < balance.runs.size { 0.0 } else { 1.0 },
+    bounds: Bounds { low: F64(sources[i].floor), high: F64(sources[i].ceiling) },
+  })
+
+  amounts = simplex.minimize(variables, constraints) else panic("the hour has a dispatch")
+  amounts[..balance.runs.size].sum()
+}
+
+test "of the full lines, a cut names enough to force it, and none that it doesn't need" (
+  seed: u64,
+) {
+  (grid, hours) = random_hours(seed)
+  for done in hours {
+    lines = HourReport(grid, 0, done).lines
+    for balance in done.islands {
+      exports = balance.island.exports(balance.dispatch.taken)
+      full = done.network.branches
+        .filter(it => it.scaled_flow(exports).abs() > (it.limit - 1) * it.scale)
+        .map(it => it.line)
+
+      // If no full line holds any power back, then a cut is only down to whole megawatts.
+      supplied = most_supplied(balance, []) + 1e-7
+      if most_supplied(balance, full) < supplied { continue }
+
+      cleared = full.filter(line => lines[line].state is not :cut_demand)
+      expect most_supplied(balance, cleared) < supplied
+      for blamed in full.filter(line => not cleared.has(line)) {
+        expect most_supplied(balance, cleared + [blamed]) > supplied
+      }
     }
   }
 }
