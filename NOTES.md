@@ -50,6 +50,8 @@
 - A generator that broke or tripped is cold. If its plan still offers it, it pays for another start
   and warms up again.
 - A repaired line stays `out` for as long as switching it back in would trip a generator.
+- A cut names the full lines that force it, and not those that only hold cheap power back. If either
+  of two would force it alone, one is named. If only whole megawatts force it, every full line is.
 - In a shortage, towns are cut in the grid's order, largest first, as far as the lines allow.
 - A season has 365 days. A trainer has at most 20 leagues, each with at most 200 breakdowns to come.
 - A trainer has to delete their leagues before their account.

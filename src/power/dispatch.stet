@@ -96,7 +96,7 @@ pub fn Island.is_safe(self, amounts: [Int]) -> Bool {
 fn Island.relieve(self) -> List<Int>? {
   claim if result is some(amounts) { @is_met_by(amounts) and @can_carry(amounts) }
 
-  var margins = List.filled(@network.branches.size, 0.0)
+  var margins = @no_margins()
   loop {
     amounts = @round(try @cheapest_fractions(margins))
     if @is_safe(amounts) { return amounts }
@@ -108,6 +108,8 @@ fn Island.relieve(self) -> List<Int>? {
   }
 }
 
+fn Island.no_margins(self) -> List<F64> { List.filled(@network.branches.size, 0.0) }
+
 const margin_step = 0.125
 
 // Added to a price for each place down the merit order, so that the solver keeps to it in a tie.
@@ -117,9 +119,18 @@ const tie_break = 1e-4
 fn Island.cheapest_fractions(self, margins: [F64]) -> List<F64>? {
   variables = List.filled_by(@sources.size, i => Variable {
     cost: F64(@sources[i].price) + F64(i) * tie_break,
-    bounds: Bounds { low: F64(@sources[i].floor), high: F64(@sources[i].ceiling) },
+    bounds: bounds_of(@sources[i]),
   })
 
+  simplex.minimize(variables, @constraints(margins))
+}
+
+fn bounds_of(source: Source) -> Bounds {
+  Bounds { low: F64(source.floor), high: F64(source.ceiling) }
+}
+
+// The amounts add up to the demand, and every line is under its limit by its margin.
+fn Island.constraints(self, margins: [F64]) -> List<Constraint> {
   demand = F64(@demand())
   var constraints: List<Constraint> = [
     Constraint { weights: @sources.map(_ => 1.0), bounds: Bounds { low: demand, high: demand } },
@@ -136,7 +147,7 @@ fn Island.cheapest_fractions(self, margins: [F64]) -> List<F64>? {
     })
   }
 
-  simplex.minimize(variables, constraints)
+  constraints
 }
 
 // Rounds the cheapest fractions up and the rest down, so that they still add up to the demand.
@@ -202,4 +213,33 @@ fn with_one_moved(amounts: [Int], from: Size, to: Size) -> List<Int> {
   moved[from] -= 1
   moved[to] += 1
   moved
+}
+
+// The full lines that force demand to be cut. Others are only full because power is cheap behind
+// them, and as much would be cut if they had no limits.
+pub fn Island.lines_behind_cut(self, amounts: [Int]) -> List<Size> {
+  exports = @exports(amounts)
+  full = @network.branches.filter(branch => branch.is_full(exports)).map(branch => branch.line)
+  least = @least_cut()
+  var rest = copy self, causes = List<Size>()
+  for line in full {
+    var lifted = copy rest
+    lifted.network.branches.retain(branch => branch.line != line)
+    if lifted.least_cut() < least - tolerance { causes.push(line) } else { rest = lifted }
+  }
+
+  // With no cause in fractions, it's that no whole megawatt fits through the full lines.
+  if causes.is_empty() { full } else { causes }
+}
+
+// The least demand that could be cut, in fractions and at any price.
+fn Island.least_cut(self) -> F64 {
+  variables = @sources.map(it => Variable { cost: one_if(it.is_cut()), bounds: bounds_of(it) })
+  fractions = simplex.minimize(variables, @constraints(@no_margins()))
+    else panic("an island that was dispatched has a solution")
+  List.filled_by(fractions.size, i => variables[i].cost * fractions[i]).sum()
+}
+
+fn one_if(is_so: Bool) -> F64 {
+  if is_so { 1.0 } else { 0.0 }
 }

@@ -6,10 +6,15 @@ import ./grid { Megawatts }
 pub data Source { town: Size, price: Int, floor: Megawatts, ceiling: Megawatts }
   where floor <= ceiling
 
-// Cutting a town's supply, at a price so high that any shift of output is tried first.
+// This is so high that any shift of output is tried first.
+const cut_price = 1_000_000
+
+// Cutting a town's supply.
 pub fn Source.cut(town: Size, demand: Megawatts) -> Source {
-  Source { town, price: 1_000_000, floor: 0, ceiling: demand }
+  Source { town, price: cut_price, floor: 0, ceiling: demand }
 }
+
+pub fn Source.is_cut(self) -> Bool { @price == cut_price }
 
 // Whether `amounts` asks each source for what it can give, and adds up to exactly the demand.
 pub spec fn meets(sources: [Source], demand: Int, amounts: [Int]) -> Bool {

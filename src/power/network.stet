@@ -40,6 +40,11 @@ pub fn Branch.is_overloaded(self, exports: [Int]) -> Bool {
   @scaled_flow(exports).abs() > @limit * @scale
 }
 
+// Whether it has room for less than a megawatt more.
+pub fn Branch.is_full(self, exports: [Int]) -> Bool {
+  @scaled_flow(exports).abs() > (@limit - 1) * @scale
+}
+
 // Whether it has each of the grid's towns once, and each line in service once, with its own limit.
 pub spec fn Network.is_of(self, grid: Grid, lines_out: [Size]) -> Bool {
   @town_count == grid.towns.size

@@ -160,27 +160,12 @@ fn explain_cuts(grid: Grid, balance: Balance) -> List<Cut> {
   }
 
   if for_lines > 0 {
-    lines = grid.line_names(lines_behind_cuts(balance))
+    lines = grid.line_names(balance.island.lines_behind_cut(balance.dispatch.taken))
     explanation = "No shift of output could relieve the overload on {lines.join(" and ")}."
     cuts.push(Cut { mw: for_lines, reason: :overload, lines, explanation })
   }
 
   cuts
-}
-
-// The lines that keep a generator with power to spare from serving a town that's short.
-fn lines_behind_cuts(balance: Balance) -> List<Size> {
-  var lines = List<Size>()
-  for to, run in balance.runs {
-    if run.output == run.unit.window().ceiling { continue }
-    for i, supply in balance.supplies {
-      if supply.unserved == 0 { continue }
-      from = balance.runs.size + i
-      lines += balance.island.lines_in_the_way(balance.dispatch.taken, from, to)
-    }
-  }
-
-  lines
 }
 
 fn report_line(grid: Grid, position: Size, done: Hour, cuts: [Cut]) -> LineReport {
