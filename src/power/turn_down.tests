@@ -94,6 +94,26 @@ test "a generator whose share goes to dearer power is told which line is the cau
   expect explain(trio, island, 1) == [TurnDown(40, :overload, ["a-c"])]
 }
 
+test "a fall of one megawatt in demand only explains one megawatt" {
+  trio = triangle(100, ["a", "b", "c"].map(town => generator_at(town)))
+  state = GridState { ..GridState.cold(trio), machines: [:warm(110), :warm(40), :cold] }
+  conditions = Conditions {
+    demand: [0, 0, 149],
+    offers: [10, 20, 25],
+    broken: ["b-c"],
+    reverses_ties: false,
+  }
+
+  island = hour.run(trio, state, conditions).islands[0]
+  expect explain(trio, island, 1) == [TurnDown(1, :lower_demand), TurnDown(39, :overload, ["a-c"])]
+}
+
+test "a fall with two causes is shared between them" {
+  expect Scene { before: [0, 150], demand: 160 }.reasons("c") == [(90, :cheaper_power)]
+  expect Scene { before: [100, 100], demand: 140 }.reasons("c")
+    == [(60, :lower_demand), (40, :cheaper_power)]
+}
+
 test "a generator that was relieving a line is told when cheaper power takes its place" {
   trio = triangle(100, ["a", "b", "c"].map(town => generator_at(town)))
   state = GridState {
