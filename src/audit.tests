@@ -6,7 +6,7 @@ import ./power/hour { GridState }
 import ./power/report { HourReport }
 import ./power/samples { random_play }
 import ./power/statement { Entry }
-import ./power/turn_down { TurnDown }
+import ./power/turn_down { Reason, TurnDown }
 import ./results { run_day }
 
 // All that's published about one hour. The entries are in the order of the grid's generators.
@@ -182,6 +182,29 @@ fn Seen.merit(self, generator: Size) -> (Int, Int) {
 // How much a generator made beyond its schedule, for the sake of the lines.
 fn relief(entry: Entry) -> Int { max(entry.output - entry.scheduled, 0) }
 
+// The lines that a generator would overload by taking a megawatt from a dearer one, or from a cut.
+fn lines_against(generator: Size, last: Seen, now: Seen) -> Set<Text> {
+  near = now.towns_near(generator)
+  dearer = now.reach(generator).0
+    .filter(
+      i => now.merit(i) > now.merit(generator) and now.entries[i].output > last.floor_after(i)
+    )
+    .map(i => copy now.grid.generators[i].town)
+  cut = now.report.towns.filter(it => it.unserved > 0 and near.has(it.town)).map(it => it.town)
+
+  var lines = Set<Text>()
+  for town in Set.of(dearer + cut) {
+    var exports = now.exports()
+    exports[now.town_at(now.grid.generators[generator].town)] += 1.0
+    exports[now.town_at(town)] -= 1.0
+    for i, flow in now.flows(exports) {
+      if flow.abs() > F64(now.grid.lines[i].limit) + 1e-9 { lines.add(now.grid.lines[i].name) }
+    }
+  }
+
+  lines
+}
+
 fn is_true(step: TurnDown, generator: Size, last: Seen, now: Seen) -> Bool {
   entry = now.entries[generator]
   (neighbors, demand) = now.reach(generator)
@@ -194,12 +217,8 @@ fn is_true(step: TurnDown, generator: Size, last: Seen, now: Seen) -> Bool {
       i => now.merit(i) < now.merit(generator) and now.entries[i].output > last.entries[i].output
     )
     :less_relief => relief(entry) < relief(last.entries[generator])
-    :overload => not step.lines.is_empty()
-      and step.lines.all(
-        name => now.report.lines.any(
-          it => it.line == name and it.flow.units.abs() >= (it.limit - 1) * 10
-        )
-      )
+    :overload =>
+      not step.lines.is_empty() and lines_against(generator, last, now).has_all(Set.of(step.lines))
   }
 }
 
@@ -211,6 +230,29 @@ test "every megawatt that's turned down has a reason, which is true of its hour"
       wanted = max(last.entries[i].output, entry.scheduled)
       expect entry.turn_downs.sum(it => it.mw) == max(wanted - entry.output, 0)
       for step in entry.turn_downs { expect is_true(step, i, last, now) }
+    }
+  }
+}
+
+fn told(entry: Entry, reason: Reason) -> Int {
+  entry.turn_downs.filter(it => it.reason == reason).sum(it => it.mw)
+}
+
+test "even over all the generators, no cause is given for more than its own size" (seed: u64) {
+  hours = published(seed)
+  for at in 1..hours.size {
+    (last, now) = (hours[at - 1], hours[at])
+    for i, entry in now.entries {
+      if entry.turn_downs.is_empty() { continue }
+      expect told(entry, :less_relief) <= max(relief(last.entries[i]) - relief(entry), 0)
+
+      (neighbors, demand) = now.reach(i)
+      expect neighbors.sum(j => told(now.entries[j], :lower_demand))
+        <= max(neighbors.sum(j => last.entries[j].output) - demand, 0)
+
+      ahead = neighbors.filter(j => now.merit(j) < now.merit(i))
+      expect told(entry, :cheaper_power) + ahead.sum(j => told(now.entries[j], :cheaper_power))
+        <= ahead.sum(j => max(now.entries[j].output - last.entries[j].output, 0))
     }
   }
 }

@@ -23,22 +23,22 @@ fn TurnDown.new(mw: Int, reason: Reason, lines: [Text] = []) -> TurnDown {
 pub spec fn explains(steps: [TurnDown], balance: Balance, rank: Int) -> Bool {
   run = balance.runs.get(rank) else return false
   steps.sum(step => step.mw) == max(max(run.unit.before.output(), run.scheduled) - run.output, 0)
-    and every step in steps { step.mw > 0 and step.reason.is_true_of(balance, rank) }
+    and steps.all_distinct(step => step.reason)
+    and every step in steps { step.mw > 0 and step.is_true_of(balance, rank) }
 }
 
-// Whether a reason is true of the hour that the generator at `rank` had.
-pub spec fn Reason.is_true_of(self, balance: Balance, rank: Int) -> Bool {
+// Whether the generator at `rank` had this cause in its hour, and enough of it for every megawatt.
+pub spec fn TurnDown.is_true_of(self, balance: Balance, rank: Int) -> Bool {
   run = balance.runs.get(rank) else return false
-  match self {
+  match @reason {
     :breakdown => run.unit.fault is some(:broken)
     :tripped => run.unit.is_tripped()
     :plan_ended => run.unit.offer is none
-    :cheaper_power => any ahead in balance.runs[..rank] {
-      ahead.output > ahead.unit.before.output()
-    }
+    :cheaper_power =>
+      @mw <= balance.runs[..rank].sum(it => max(it.output - it.unit.before.output(), 0))
     :lower_demand =>
-      balance.supplies.sum(it => it.demand) < balance.runs.sum(it => it.unit.before.output())
-    :less_relief => max(run.output - run.scheduled, 0) < run.unit.relief_before
+      @mw <= balance.runs.sum(it => it.unit.before.output()) - balance.supplies.sum(it => it.demand)
+    :less_relief => @mw <= run.unit.relief_before - max(run.output - run.scheduled, 0)
     :overload => is_held_back(balance, rank)
   }
 }
@@ -77,7 +77,7 @@ pub fn explain(grid: Grid, balance: Balance, rank: Size) -> List<TurnDown> {
 fn why_unwanted(balance: Balance, rank: Size) -> Reason {
   proved require rank < balance.runs.size
     and balance.runs[rank].output < balance.runs[rank].unit.before.output()
-  claim result.is_true_of(balance, rank)
+  claim TurnDown(1, result).is_true_of(balance, rank)
 
   match balance.runs[rank].unit.status() {
     :broken => :breakdown
@@ -94,7 +94,7 @@ fn where_it_went(balance: Balance, rank: Size) -> Reason {
   proved require rank < balance.runs.size
     and balance.runs[rank].output < balance.runs[rank].unit.before.output()
   proved require balance.runs[rank].unit.status() is :running
-  claim result.is_true_of(balance, rank)
+  claim TurnDown(1, result).is_true_of(balance, rank)
 
   demand_fall = balance.runs.sum(it => it.unit.before.output()) - balance.island.demand()
   cheaper_rise = balance.runs[..rank].sum(it => max(it.output - it.unit.before.output(), 0))
