@@ -43,8 +43,9 @@
 - If a generator's stopping would overload a line beyond relief, it's `easing`: it stays on, and
   falls by at least a fifth each hour. So does any other that's stopping on that part of the grid,
   and so do they all in an hour when a generator there trips.
-- A fall in output that had several causes is all put down to one of them. If the lines gave a
-  generator's share to dearer power, that's an `overload`.
+- A fall in output is shared among its causes, each up to its own size: `less_relief` if it's still
+  relieving a line, then `lower_demand`, then `cheaper_power`. Cheaper generators get their share
+  first. If the lines gave the rest to dearer power, that's an `overload`.
 - If not all the generators can stay on after a breakdown, they're kept cheapest first, for as long
   as any one more fits. The rest trip.
 - A generator that broke or tripped is cold. If its plan still offers it, it pays for another start

@@ -223,6 +223,14 @@ fn is_true(step: TurnDown, generator: Size, last: Seen, now: Seen) -> Bool {
 }
 
 test "every megawatt that's turned down has a reason, which is true of its hour" (seed: u64) {
+  check_reasons(seed)
+}
+
+test "an overload doesn't name a line that only keeps it from displacing cheaper power" {
+  check_reasons(299_230_126_608_858_525)
+}
+
+fn check_reasons(seed: u64) {
   hours = published(seed)
   for at in 1..hours.size {
     (last, now) = (hours[at - 1], hours[at])

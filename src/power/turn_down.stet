@@ -1,7 +1,8 @@
 // The reason for every instruction to turn down. A generator is turned down when it makes less than
 // it did the hour before, or less than the merit order wanted from it.
-import ./balance { Balance }
-import ./grid { Grid }
+import ./balance { Balance, Run }
+import ./grid { Grid, Megawatts }
+import ./sums
 
 pub data TurnDown { mw: Int, reason: Reason, lines: List<Text>, explanation: Text }
 
@@ -60,13 +61,10 @@ pub fn explain(grid: Grid, balance: Balance, rank: Size) -> List<TurnDown> {
 
   run = balance.runs[rank]
   proof if run.scheduled > run.output { short_of_schedule(balance, rank) }
-  var steps = List<TurnDown>(), held_back = max(run.scheduled - run.output, 0)
-  unwanted = run.unit.before.output() - max(run.scheduled, run.output)
-  if unwanted > 0 {
-    reason = why_unwanted(balance, rank)
-    if reason is :overload { held_back += unwanted } else { steps.push(TurnDown(unwanted, reason)) }
-  }
+  var steps = why_unwanted(balance, rank)
 
+  // The lines gave the rest to dearer power, or to a cut.
+  held_back = max(run.scheduled - run.output, 0) + unwanted(run) - steps.sum(step => step.mw)
   if held_back > 0 {
     steps.push(TurnDown(held_back, :overload, grid.line_names(lines_holding_back(balance, rank))))
   }
@@ -74,60 +72,76 @@ pub fn explain(grid: Grid, balance: Balance, rank: Size) -> List<TurnDown> {
   steps
 }
 
-fn why_unwanted(balance: Balance, rank: Size) -> Reason {
-  proved require rank < balance.runs.size
-    and balance.runs[rank].output < balance.runs[rank].unit.before.output()
-  claim TurnDown(1, result).is_true_of(balance, rank)
+// The part of its fall in output that the merit order asked for.
+fn unwanted(run: Run) -> Megawatts {
+  max(run.unit.before.output() - max(run.scheduled, run.output), 0)
+}
 
+// Whether the steps are true, and leave only what the lines explain.
+spec fn explains_unwanted(steps: [TurnDown], balance: Balance, rank: Int) -> Bool {
+  run = balance.runs.get(rank) else return false
+  left = unwanted(run) - steps.sum(step => step.mw)
+  (left == 0 or (left > 0 and is_held_back(balance, rank)))
+    and steps.all_distinct(step => step.reason)
+    and every step in steps {
+      step.mw > 0 and step.reason is not :overload and step.is_true_of(balance, rank)
+    }
+}
+
+fn why_unwanted(balance: Balance, rank: Size) -> List<TurnDown> {
+  proved require rank < balance.runs.size
+  claim explains_unwanted(result, balance, rank)
+
+  mw = unwanted(balance.runs[rank])
+  if mw == 0 { return [] }
   match balance.runs[rank].unit.status() {
-    :broken => :breakdown
-    :tripped => :tripped
-    :stopping | :easing | :off => :plan_ended
+    :broken => [TurnDown(mw, :breakdown)]
+    :tripped => [TurnDown(mw, :tripped)]
+    :stopping | :easing | :off => [TurnDown(mw, :plan_ended)]
     :warming => panic("a generator that's warming had no output to lose")
     :running => where_it_went(balance, rank)
   }
 }
 
-// If demand fell and cheaper power rose, the larger of the two is given as the reason. If neither
-// did, and it isn't that less relief is needed, the lines gave its share to dearer power or a cut.
-fn where_it_went(balance: Balance, rank: Size) -> Reason {
-  proved require rank < balance.runs.size
-    and balance.runs[rank].output < balance.runs[rank].unit.before.output()
-  proved require balance.runs[rank].unit.status() is :running
-  claim TurnDown(1, result).is_true_of(balance, rank)
+// Shares a fall among its causes. The generators ahead of this one have had their share of them.
+fn where_it_went(balance: Balance, rank: Size) -> List<TurnDown> {
+  proved require rank < balance.runs.size and balance.runs[rank].unit.status() is :running
+  claim explains_unwanted(result, balance, rank)
 
-  demand_fall = balance.runs.sum(it => it.unit.before.output()) - balance.island.demand()
-  cheaper_rise = balance.runs[..rank].sum(it => max(it.output - it.unit.before.output(), 0))
-  is_market_still = max(demand_fall, cheaper_rise) == 0
   run = balance.runs[rank]
-  if run.relief() < run.unit.relief_before and (run.relief() > 0 or is_market_still) {
-    return :less_relief
-  }
+  ahead = balance.runs[..rank]
+  demand_fall = max(balance.runs.sum(it => it.unit.before.output()) - balance.island.demand(), 0)
+  cheaper_rise = ahead.sum(it => max(it.output - it.unit.before.output(), 0))
+  spoken_for = ahead.sum(it => unwanted(it))
+  relief_fall = if run.relief() > 0 { run.unit.relief_before - run.relief() } else { 0 }
 
-  if is_market_still {
-    proof share_went_to_dearer(balance, rank)
-    return :overload
-  }
+  less_relief = relief_fall.clamp(0, unwanted(run))
+  market = (demand_fall + cheaper_rise - spoken_for).clamp(0, unwanted(run) - less_relief)
+  lower_demand = (demand_fall - spoken_for).clamp(0, market)
+  proof if less_relief + market < unwanted(run) { share_went_to_dearer(balance, rank) }
 
-  if cheaper_rise > demand_fall { :cheaper_power } else { :lower_demand }
+  var steps = List<TurnDown>()
+  if less_relief > 0 { steps.push(TurnDown(less_relief, :less_relief)) }
+  if lower_demand > 0 { steps.push(TurnDown(lower_demand, :lower_demand)) }
+  if market > lower_demand { steps.push(TurnDown(market - lower_demand, :cheaper_power)) }
+  steps
 }
 
-// The lines that keep a generator from taking its place back from those that were raised instead.
+// The lines that keep a generator from taking its place back from dearer sources that were raised.
 fn lines_holding_back(balance: Balance, rank: Size) -> List<Size> {
   var lines = List<Size>()
   for other, taken in balance.dispatch.taken {
-    if taken <= balance.dispatch.scheduled[other] { continue }
+    if other <= rank or taken <= balance.dispatch.scheduled[other] { continue }
     lines += balance.island.lines_in_the_way(balance.dispatch.taken, from: other, to: rank)
   }
 
   lines
 }
 
-// If two lists have the same total, and one is short at `at` and never ahead before that, it makes
-// up for that later.
+// If one list has more left after `at` than another, one of those items is larger.
 proof fn made_up_later(a: [Int], b: [Int], at: Int) {
-  require a.size == b.size, 0 <= at < a.size, a.sum() >= b.sum(), a[at] < b[at]
-  require every i in 0..at { a[i] <= b[i] }
+  require a.size == b.size, 0 <= at < a.size
+  require a.sum() - a[..at].sum() - a[at] > b.sum() - b[..at].sum() - b[at]
   claim any later in at + 1..a.size { a[later] > b[later] }
 }
 
@@ -142,10 +156,15 @@ proof fn share_went_to_dearer(balance: Balance, rank: Int) {
   require 0 <= rank < balance.runs.size
   require balance.runs[rank].unit.status() is :running
   require balance.runs[rank].output < balance.runs[rank].unit.before.output()
-  require every ahead in balance.runs[..rank] { ahead.output <= ahead.unit.before.output() }
-  require balance.supplies.sum(it => it.demand) >= balance.runs.sum(it => it.unit.before.output())
+  require balance.runs[rank].unit.before.output() - balance.runs[rank].output
+    > balance.runs.sum(it => it.unit.before.output())
+      - balance.supplies.sum(it => it.demand)
+      + balance.runs[..rank].sum(it => it.output - it.unit.before.output())
   claim is_held_back(balance, rank)
 
   before = balance.runs.map(it => Int(it.unit.before.output())) + balance.supplies.map(_ => 0)
+  sums.sums_agree(balance.dispatch.taken[..rank], balance.runs[..rank], mw => mw, it => it.output)
+  sums.sums_agree(before[..rank], balance.runs[..rank], mw => mw, it => it.unit.before.output())
+  prove before.sum() == balance.runs.sum(it => it.unit.before.output())
   made_up_later(balance.dispatch.taken, before, rank)
 }

@@ -131,7 +131,8 @@ test "a generator that was relieving a line is told when cheaper power takes its
 
   island = hour.run(trio, state, conditions).islands[0]
   expect island.runs.map(it => it.output) == [150, 0, 150]
-  expect explain(trio, island, 1) == [TurnDown(300, :cheaper_power)]
+  expect explain(trio, island, 1)
+    == [TurnDown(150, :cheaper_power), TurnDown(150, :overload, ["a-c"])]
 }
 
 test "dearer power only displaces cheaper power for the sake of a full line" (seed: u64) {
