@@ -1,5 +1,6 @@
 import random
 import ./grid { LineLimit }
+import ./map { league_grid }
 import ./samples { triangle }
 
 fn generator(town: Size, price: Int, ceiling: Megawatts = 300, floor: Megawatts = 0) -> Source {
@@ -49,6 +50,25 @@ test "a generator isn't turned down past its floor, even if that cuts demand" {
 test "there's no dispatch if a floor overloads a line, or exceeds the demand" {
   expect island(100, 200, [generator(0, 10, floor: 151)]).dispatch() is none
   expect island(100, 20, [generator(0, 10, floor: 21)]).dispatch() is none
+}
+
+// A drawn hour on the league's grid, with eastport-kingsbury broken.
+test "demand isn't cut for an overload that whole megawatts can relieve" {
+  demands: List<Megawatts> = [347, 183, 144, 109, 65, 64]
+  loads = List.filled_by(6, town => Load { town, demand: demands[town] })
+  generators = [
+    generator(5, 30, 160, floor: 128),
+    generator(4, 30, 160, floor: 128),
+    generator(2, 31, 160, floor: 128),
+    generator(1, 56, 100),
+    generator(2, 71, 120),
+    generator(4, 75, 200),
+    generator(5, 110, 120),
+    generator(1, 111, 120),
+  ]
+  sources = generators + loads.map(it => Source.cut(it.town, it.demand))
+  expect Island { sources, loads, network: Network(league_grid, [5]) }.dispatch()?.taken
+    == some([160, 160, 160, 100, 99, 111, 2, 120, 0, 0, 0, 0, 0, 0])
 }
 
 test "of two equal offers behind a line, the later one is turned down" {
