@@ -1,7 +1,7 @@
-import random
+import random { Rng }
 import ./grid { LineLimit }
 import ./map { league_grid }
-import ./samples { triangle }
+import ./samples { random_grid, triangle }
 
 fn generator(town: Size, price: Int, ceiling: Megawatts = 300, floor: Megawatts = 0) -> Source {
   Source { town, price, floor, ceiling }
@@ -92,4 +92,53 @@ test "no whole outputs serve more demand, or serve the same for less" (seed: u64
   }
 
   expect island(limit, demand, [a, b]).dispatch()?.taken == best
+}
+
+// An island that's drawn around a safe dispatch, with its lines and generators left hardly any
+// room.
+fn with_narrow_way(edit rng: Rng, cuts_demand: Bool) -> Island {
+  var network = Network(if rng.chance(0.5) { league_grid } else { random_grid(edit rng) }, [])
+  towns = copy network.islands[0]
+  var outputs = List.filled(network.town_count, 0), served = List.filled(network.town_count, 0)
+  for _ in 0..4 {
+    mw = rng.between(100, 600)
+    outputs[towns[rng.below(towns.size)]] += mw
+    served[towns[rng.below(towns.size)]] += mw
+  }
+
+  exports = List.filled_by(network.town_count, town => outputs[town] - served[town])
+  for edit branch in network.branches {
+    branch.limit = max(branch.scaled_flow(exports).abs().ceil_div(branch.scale), 50)
+  }
+
+  generators = towns.map(
+    town => generator(
+      town,
+      rng.below(121),
+      outputs[town] + rng.below(3),
+      max(outputs[town] - rng.below(3), 0),
+    )
+  )
+  loads = towns.map(town => Load {
+    town,
+    demand: served[town] + if cuts_demand { rng.below(9) } else { 0 },
+  })
+
+  cuts = loads.map(it => Source.cut(it.town, it.demand))
+  Island { sources: generators.sorted_by(it => it.price) + cuts, loads, network }
+}
+
+test "a safe dispatch is found, however little room the lines leave it" (seed: u64) {
+  var rng = random.new(seed)
+  for _ in 0..20 {
+    expect with_narrow_way(edit rng, cuts_demand: true).dispatch() is not none
+  }
+}
+
+test "nothing is cut if it can all be served, however little room the lines leave" (seed: u64) {
+  var rng = random.new(seed)
+  for _ in 0..20 {
+    tight = with_narrow_way(edit rng, cuts_demand: false)
+    expect tight.dispatch() is some(it) and it.taken.last_items(tight.loads.size).sum() == 0
+  }
 }
