@@ -63,7 +63,7 @@ pub fn Island.dispatch(self) -> Dispatch? {
 
   scheduled = try merit.schedule(@sources, @demand())
   if @is_safe(scheduled) { return Dispatch { taken: scheduled, scheduled } }
-  Dispatch { scheduled, taken: @use_spare_room(try @relieve()) }
+  Dispatch { scheduled, taken: @use_spare_room(try @relieve(shortage: @cut_in(scheduled))) }
 }
 
 // Each town's generation less its consumption, when `amounts` are taken from the sources.
@@ -91,14 +91,28 @@ pub fn Island.is_safe(self, amounts: [Int]) -> Bool {
   not @network.branches.any(branch => branch.is_overloaded(exports))
 }
 
-// Finds whole amounts that overload no line. Rounding the solver's answer can put a full line just
-// over its limit, so such a line is given a margin, which grows until the rounding fits in it.
-fn Island.relieve(self) -> List<Int>? {
+// Finds whole amounts that overload no line. Margins are quick, but they miss amounts that fill a
+// line exactly. So those are searched for before giving up, or cutting more than the shortage.
+fn Island.relieve(self, shortage: Int) -> List<Int>? {
+  claim if result is some(amounts) { @is_met_by(amounts) and @can_carry(amounts) }
+
+  safe = try (@fit_by_margins() else @search(max_cut: @demand()))
+  if @cut_in(safe) == shortage { return safe }
+  @search(max_cut: shortage) else safe
+}
+
+fn Island.cut_in(self, amounts: [Int]) -> Int {
+  List.filled_by(amounts.size, i => if @sources[i].is_cut() { amounts[i] } else { 0 }).sum()
+}
+
+// Rounding the solver's answer can put a full line just over its limit, so such a line is given a
+// margin, which grows until the rounding fits in it.
+fn Island.fit_by_margins(self) -> List<Int>? {
   claim if result is some(amounts) { @is_met_by(amounts) and @can_carry(amounts) }
 
   var margins = @no_margins()
   loop {
-    amounts = @round(try @cheapest_fractions(margins))
+    amounts = @round(try @cheapest_fractions(@constraints(margins)))
     if @is_safe(amounts) { return amounts }
 
     exports = @exports(amounts)
@@ -112,17 +126,56 @@ fn Island.no_margins(self) -> List<F64> { List.filled(@network.branches.size, 0.
 
 const margin_step = 0.125
 
+// Ruling out all whole amounts can take over 20,000 tries, and other writers wait while a day is
+// run.
+const max_tries = 200
+
+// Looks for safe whole amounts by branch and bound. If the solver takes a fraction from a town's
+// sources, it's asked again with their total held below that, and then above.
+fn Island.search(self, max_cut: Int) -> List<Int>? {
+  claim if result is some(amounts) { @is_met_by(amounts) and @can_carry(amounts) }
+
+  towns =
+    List.filled_by(@network.town_count, town => @total_up_to(@demand(), it => it.town == town))
+  cut = @total_up_to(max_cut, it => it.is_cut())
+  var untried = Deque<List<Constraint>>()
+  untried.push_back(towns + [cut] + @constraints(@no_margins()))
+  for _ in 0..max_tries {
+    limits = try untried.pop_front()
+    fractions = @cheapest_fractions(limits) else continue
+    amounts = @round(fractions)
+    if @is_safe(amounts) { return amounts }
+
+    totals = towns.map(it => it.sum_at(fractions))
+    town = totals.find_max_by(mw => (mw - mw.round()).abs()) else panic("an island has a town")
+    var below = copy limits, above = copy limits
+    below[town].bounds.high = totals[town].floor()
+    above[town].bounds.low = totals[town].ceil()
+    untried.push_back(below)
+    untried.push_back(above)
+  }
+
+  none
+}
+
+// Limits what's taken from some of the sources together.
+fn Island.total_up_to(self, most: Int, is_counted: fn(Source) -> Bool) -> Constraint {
+  Constraint {
+    weights: @sources.map(it => if is_counted(it) { 1.0 } else { 0.0 }),
+    bounds: Bounds { low: 0.0, high: F64(most) },
+  }
+}
+
 // Added to a price for each place down the merit order, so that the solver keeps to it in a tie.
 const tie_break = 1e-4
 
-// The cheapest amounts that keep every line under its limit by its margin.
-fn Island.cheapest_fractions(self, margins: [F64]) -> List<F64>? {
+fn Island.cheapest_fractions(self, constraints: [Constraint]) -> List<F64>? {
   variables = List.filled_by(@sources.size, i => Variable {
     cost: F64(@sources[i].price) + F64(i) * tie_break,
     bounds: bounds_of(@sources[i]),
   })
 
-  simplex.minimize(variables, @constraints(margins))
+  simplex.minimize(variables, constraints)
 }
 
 fn bounds_of(source: Source) -> Bounds {
@@ -234,12 +287,13 @@ pub fn Island.lines_behind_cut(self, amounts: [Int]) -> List<Size> {
 
 // The least demand that could be cut, in fractions and at any price.
 fn Island.least_cut(self) -> F64 {
-  variables = @sources.map(it => Variable { cost: one_if(it.is_cut()), bounds: bounds_of(it) })
+  cut = @total_up_to(@demand(), it => it.is_cut())
+  variables = List.filled_by(@sources.size, i => Variable {
+    cost: cut.weights[i],
+    bounds: bounds_of(@sources[i]),
+  })
+
   fractions = simplex.minimize(variables, @constraints(@no_margins()))
     else panic("an island that was dispatched has a solution")
-  List.filled_by(fractions.size, i => variables[i].cost * fractions[i]).sum()
-}
-
-fn one_if(is_so: Bool) -> F64 {
-  if is_so { 1.0 } else { 0.0 }
+  cut.sum_at(fractions)
 }

@@ -10,6 +10,10 @@ pub data Variable { cost: F64, bounds: Bounds }
 // The sum of the variables, each times its weight, has to be within `bounds`.
 pub data Constraint { weights: List<F64>, bounds: Bounds }
 
+pub fn Constraint.sum_at(self, values: [F64]) -> F64 {
+  List.filled_by(values.size, i => @weights[i] * values[i]).sum()
+}
+
 // Returns the values that cost least in total, or none if no values meet every constraint.
 pub fn minimize(variables: [Variable], constraints: [Constraint]) -> List<F64>? {
   require variables.all(variable => variable.cost >= 0.0)
