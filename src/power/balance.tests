@@ -58,3 +58,17 @@ test "a generator doesn't trip if a dearer one that stays on makes room for it" 
   expect place.balance([unit(0, 300, 10), unit(1, 180, 20), unit(1, 300, 30)]).outcomes()
     == [(:running, 275), (:running, 125), (:tripped, 0)]
 }
+
+// b has to ease, for the sake of a-b. What c does makes no difference to that.
+test "a generator stops as planned, though another has to ease" {
+  var tight = triangle(1000)
+  tight.lines[0].limit = 50
+  place = Area { loads: [Load { town: 2, demand: 600 }], network: Network(tight, []) }
+  expect place.balance([unit(0, 300, 10), unit(1, 120, none), unit(2, 50, none)]).outcomes()
+    == [(:running, 246), (:easing, 96), (:off, 0)]
+}
+
+test "a generator stops as planned, though another trips" {
+  expect area(240).balance([unit(0, 300, 10), unit(2, 50, none), unit(2, 200, 90)]).outcomes()
+    == [(:tripped, 0), (:off, 0), (:running, 240)]
+}
