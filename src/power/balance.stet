@@ -34,6 +34,9 @@ pub spec fn Unit.stands_for(self, given: Unit) -> Bool {
 
 pub spec fn Unit.is_tripped(self) -> Bool { @fault is some(:tripped) }
 
+// Whether it's as the hour found it, and neither eased nor tripped.
+pub spec fn Unit.is_fresh(self) -> Bool { not @must_ease and not @is_tripped() }
+
 // Whether it's offered and sound, and has warmed up for long enough.
 spec fn Unit.is_ready(self) -> Bool {
   is_warm = match @before {
@@ -52,6 +55,12 @@ pub fn Unit.window(self) -> Window {
   }
 
   claim result.floor == if @fault is none { max(@before.output() - @generator.ramp, 0) } else { 0 }
+
+  // Outside its plan it comes down as fast as it can, or if it's easing, by at least a fifth.
+  claim if @offer is none {
+    result.ceiling == result.floor
+      or (@status() is :easing and result.ceiling * 5 <= @before.output() * 4)
+  }
 
   @before.window(@generator, @status())
 }
@@ -160,7 +169,7 @@ pub spec fn Area.is_served_by(self, balance: Balance) -> Bool {
 
 // `units` are the area's generators, in merit order.
 pub fn Area.balance(self, units: [Unit]) -> Balance {
-  proved require every unit in units { not unit.is_tripped() }
+  proved require every unit in units { unit.is_fresh() }
   claim @is_served_by(result)
   claim result.runs.size == units.size
   claim every i, unit in units { result.runs[i].unit.stands_for(unit) }
@@ -173,6 +182,13 @@ pub fn Area.balance(self, units: [Unit]) -> Balance {
     if run.unit.is_tripped() {
       run.unit.before.output() > run.unit.generator.ramp
         and @try_balance(with_trip_undone(result.runs.map(it => it.unit), i)) is none
+    }
+  }
+
+  // A generator is only kept on past its plan if no dispatch is found that lets it stop.
+  claim every i, run in result.runs {
+    if run.unit.status() is :easing {
+      @try_balance(with_easing_undone(result.runs.map(it => it.unit), i)) is none
     }
   }
 
@@ -233,6 +249,14 @@ fn with_trip_undone(units: [Unit], at: Size) -> List<Unit> {
 
   var undone = copy units
   undone[at].fault = none
+  undone
+}
+
+fn with_easing_undone(units: [Unit], at: Size) -> List<Unit> {
+  claim at < units.size and result == units.with_item_at(at, Unit { ..units[at], must_ease: false })
+
+  var undone = copy units
+  undone[at].must_ease = false
   undone
 }
 

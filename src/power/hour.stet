@@ -141,7 +141,7 @@ pub fn run(grid: Grid, before: GridState, conditions: Conditions) -> Hour {
 
 // Whether there's one unit for each generator, in merit order.
 spec fn are_lined_up(units: [Unit], grid: Grid, conditions: Conditions) -> Bool {
-  every unit in units { is_on(grid, unit) and not unit.is_tripped() }
+  every unit in units { is_on(grid, unit) and unit.is_fresh() }
     and every generator in grid.generators { units.count(it => it.generator == generator) == 1 }
     and every later in 0..units.size, earlier in 0..later {
       is_ahead(units[earlier], units[later], grid, conditions.reverses_ties)
@@ -157,7 +157,7 @@ fn merit_order(grid: Grid, before: GridState, conditions: Conditions) -> List<Un
     invariant every j, unit in units {
       unit.generator == grid.generators[j]
         and is_on(grid, unit)
-        and not unit.is_tripped()
+        and unit.is_fresh()
         and is_as_given(unit, grid, before, conditions)
     }
 
@@ -219,7 +219,7 @@ fn balance_island(
   units: [Unit],
   conditions: Conditions,
 ) -> Balance {
-  proved require every unit in units { not unit.is_tripped() }
+  proved require every unit in units { unit.is_fresh() }
   claim is_island_of(result, network, towns, conditions) and has_units(result, units, towns)
 
   loads = towns.map(town => Load { town, demand: conditions.demand[town] })
