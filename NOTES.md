@@ -41,8 +41,7 @@
 - Output outside a plan is paid its fuel cost at most. Nothing is paid for being turned down, and
   nobody is fined for a cut.
 - If a generator's stopping would overload a line beyond relief, it's `easing`: it stays on, and
-  falls by at least a fifth each hour. So does any other that's stopping on that part of the grid,
-  and so do they all in an hour when a generator there trips.
+  falls by at least a fifth each hour. If either of two would do, the dearer one stops.
 - A fall in output is shared among its causes, each up to its own size: `less_relief` if it's still
   relieving a line, then `lower_demand`, then `cheaper_power`. Cheaper generators get their share
   first. If the lines gave the rest to dearer power, that's an `overload`.

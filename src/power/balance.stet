@@ -177,11 +177,12 @@ pub fn Area.balance(self, units: [Unit]) -> Balance {
   // Nothing is eased or tripped if the area can be balanced without that.
   claim if @try_balance(units) is some(plain) { result == plain }
 
-  // A generator only trips if it can't stop in time, and no dispatch is found that keeps it on.
+  // A generator only trips if it can't stop in time, and no dispatch is found that keeps it on,
+  // even with every other free to ease.
   claim every i, run in result.runs {
     if run.unit.is_tripped() {
       run.unit.before.output() > run.unit.generator.ramp
-        and @try_balance(with_trip_undone(result.runs.map(it => it.unit), i)) is none
+        and @try_balance(with_trip_undone(all_eased(result.runs.map(it => it.unit)), i)) is none
     }
   }
 
@@ -195,8 +196,57 @@ pub fn Area.balance(self, units: [Unit]) -> Balance {
   if @try_balance(units) is some(balance) { return balance }
 
   // A generator whose plan has ended may have been pushing against another's flow on a line.
-  eased = units.map(unit => Unit { ..unit, must_ease: true })
-  @try_balance(eased) else @balance_with_trips(eased)
+  eased = all_eased(units)
+  safe = @try_balance(eased) else @balance_with_trips(eased)
+  balance = @without_needless_easing(safe)
+  prove all_eased(balance.runs.map(it => it.unit)) == safe.runs.map(it => it.unit)
+  balance
+}
+
+fn all_eased(units: [Unit]) -> List<Unit> { units.map(unit => Unit { ..unit, must_ease: true }) }
+
+fn Area.without_needless_easing(self, eased: Balance) -> Balance {
+  proved require @is_served_by(eased)
+  claim @is_served_by(result) and only_differ_in_easing(result, eased)
+  claim every i, run in result.runs {
+    run.unit.status() is not :easing
+      or @try_balance(with_easing_undone(result.runs.map(it => it.unit), i)) is none
+  }
+
+  var balance = eased
+  while @with_one_stopped(balance) is some(next) {
+    invariant @is_served_by(balance) and only_differ_in_easing(balance, eased)
+
+    balance = next
+  }
+
+  balance
+}
+
+// Lets one easing generator stop as its plan says, the dearest that the lines can do without.
+fn Area.with_one_stopped(self, balance: Balance) -> Balance? {
+  claim if result is some(next) { @is_served_by(next) and only_differ_in_easing(next, balance) }
+  claim if result is none {
+    every i, run in balance.runs {
+      run.unit.status() is not :easing
+        or @try_balance(with_easing_undone(balance.runs.map(it => it.unit), i)) is none
+    }
+  }
+
+  units = balance.runs.map(it => it.unit)
+  for at, unit in reverse units {
+    if unit.status() is :easing and @try_balance(with_easing_undone(units, at)) is some(next) {
+      return next
+    }
+  }
+
+  none
+}
+
+spec fn only_differ_in_easing(a: Balance, b: Balance) -> Bool {
+  a.runs.size == b.runs.size and every i, run in a.runs {
+    run.unit == Unit { ..b.runs[i].unit, must_ease: run.unit.must_ease }
+  }
 }
 
 // Those that have to keep generating are taken in merit order, and any that doesn't fit is tripped.
@@ -206,6 +256,7 @@ fn Area.balance_with_trips(self, units: [Unit]) -> Balance {
   claim @is_served_by(result)
   claim result.runs.size == units.size
   claim every i, unit in units { result.runs[i].unit.stands_for(unit) }
+  claim every i, unit in units { result.runs[i].unit.must_ease == unit.must_ease }
   claim every i, run in result.runs {
     if run.unit.is_tripped() {
       run.unit.before.output() > run.unit.generator.ramp
