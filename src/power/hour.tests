@@ -1,3 +1,4 @@
+import ./grid { Line, Town }
 import ./samples { generator_at, triangle }
 
 // A slow generator in town a, and a quick one in town c, where all the demand is.
@@ -41,6 +42,15 @@ test "a repaired line stays out until it can return without tripping a generator
   expect next(running_at(211, 89, lines_out: [1]), conditions())
     == running_at(271, 29, lines_out: [1])
   expect next(running_at(210, 90, lines_out: [1]), conditions()) == running_at(150, 150)
+}
+
+test "a repaired line doesn't wait for another that has to" {
+  var spur = copy pair
+  spur.towns.push(Town { name: "d", peak_demand: 50 })
+  spur.lines.push(Line { name: "c-d", from: "c", to: "d", susceptance: 1, limit: 100 })
+  before = running_at(211, 89, lines_out: [1, 3])
+  done = run(spur, before, Conditions { ..conditions(), demand: [0, 0, 300, 50] })
+  expect done.supply_of(3).unserved == 0 and done.lines_out == [1]
 }
 
 test "equal offers can be taken in either order" {
