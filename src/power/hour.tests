@@ -1,5 +1,6 @@
+import random
 import ./grid { Line, Town }
-import ./samples { generator_at, triangle }
+import ./samples { generator_at, random_grid, triangle }
 
 // A slow generator in town a, and a quick one in town c, where all the demand is.
 const pair = triangle(100, [generator_at("a", ramp: 60), generator_at("c")])
@@ -73,4 +74,44 @@ test "a generator is stopped slowly if its leaving would overload a line" {
   expect outputs
     == [(300, 240), (300, 192), (300, 153), (272, 122), (247, 97), (227, 77), (211, 61), (198, 48)]
   expect run(tight, state, b_has_ended).state_after(tight).machines == [:warm(150), :cold]
+}
+
+fn tripped_in(done: Hour) -> Set<Text> {
+  runs = done.islands.flat_map(island => island.runs)
+  Set.of(runs.filter(it => it.unit.status() is :tripped).map(it => it.unit.generator.name))
+}
+
+// The generators that would trip in the hour, if just those lines were out.
+fn tripped_without(lines: [Size], grid: Grid, before: GridState, given: Conditions) -> Set<Text> {
+  forced = Conditions { ..given, broken: grid.line_names(lines) }
+  tripped_in(run(grid, GridState { ..before, lines_out: [] }, forced))
+}
+
+// A drawn day hardly ever has a line that waits, so here half of the lines change every six hours.
+test "a repair trips no generator, and a repaired line only waits if it would" (seed: u64) {
+  var rng = random.new(seed)
+  grid = random_grid(edit rng)
+  var state = GridState.cold(grid)
+  for _ in 0..20 {
+    broken = List.filled_by(grid.lines.size, line => Size(line)).filter(_ => rng.chance(0.4))
+    given = Conditions {
+      demand: grid.towns.map(it => it.peak_demand),
+      offers: grid.generators.map(_ => some(Price(rng.below(121)))),
+      broken: grid.line_names(broken),
+      reverses_ties: false,
+    }
+
+    for _ in 0..6 {
+      done = run(grid, state, given)
+      tripped = tripped_in(done)
+      expect tripped.is_empty()
+        or tripped_without(broken + state.lines_out, grid, state, given).has_all(tripped)
+      for waiting in done.lines_out.filter(line => not broken.has(line)) {
+        others = done.lines_out.filter(line => line != waiting)
+        expect not tripped.has_all(tripped_without(others, grid, state, given))
+      }
+
+      state = done.state_after(grid)
+    }
+  }
 }
