@@ -123,15 +123,7 @@ pub fn run(grid: Grid, before: GridState, conditions: Conditions) -> Hour {
   units = merit_order(grid, before, conditions)
   broken_lines: List<Size> =
     conditions.broken.filter_map(name => grid.lines.find_where(line => line.name == name))
-  var hour = run_without(grid, before, broken_lines, units, conditions)
-
-  // Switching a repaired line back in changes every flow. It waits if that would trip a generator.
-  repaired = before.lines_out.filter(line => not broken_lines.has(line))
-  if hour.trips() > 0 and not repaired.is_empty() {
-    cautious = run_without(grid, before, broken_lines + repaired, units, conditions)
-    if cautious.trips() < hour.trips() { hour = cautious }
-  }
-
+  hour = run_with_repairs(grid, before, broken_lines, units, conditions)
   if conditions.broken.is_empty() and hour.trips() != 0 {
     panic("demand falls slowly enough that only a breakdown can trip a generator")
   }
@@ -176,6 +168,59 @@ fn merit_order(grid: Grid, before: GridState, conditions: Conditions) -> List<Un
   units.sorted_by(unit => unit.price())
 }
 
+spec fn Hour.is_run_with(
+  self,
+  grid: Grid,
+  before: GridState,
+  units: [Unit],
+  conditions: Conditions,
+) -> Bool {
+  @before == before
+    and @conditions == conditions
+    and @covers(grid)
+    and @is_in_merit_order(grid)
+    and every it in @runs() {
+      any unit in units { it.unit.stands_for(unit) }
+    }
+}
+
+// Switching a repaired line back in changes every flow. It waits if that would trip a generator.
+fn run_with_repairs(
+  grid: Grid,
+  before: GridState,
+  broken: [Size],
+  units: [Unit],
+  conditions: Conditions,
+) -> Hour {
+  proved require are_lined_up(units, grid, conditions), conditions.demand.size == grid.towns.size
+  claim result.is_run_with(grid, before, units, conditions)
+
+  var waiting = before.lines_out.filter(line => not broken.has(line))
+  all_in = run_without(grid, before, broken, units, conditions)
+  if all_in.trips() == 0 or waiting.is_empty() { return all_in }
+
+  var hour = run_without(grid, before, broken + waiting, units, conditions)
+  if not all_in.trips_any_kept_by(hour) { return all_in }
+
+  // One line can make room for another, so each time that one comes back, the rest are tried again.
+  var next = 0
+  while next < waiting.size {
+    invariant hour.is_run_with(grid, before, units, conditions)
+
+    others = hour.lines_out.filter(line => line != waiting[next])
+    trial = run_without(grid, before, others, units, conditions)
+    if trial.trips_any_kept_by(hour) {
+      next += 1
+    } else {
+      hour = trial
+      _ = waiting.remove(next)
+      next = 0
+    }
+  }
+
+  hour
+}
+
 fn run_without(
   grid: Grid,
   before: GridState,
@@ -184,11 +229,7 @@ fn run_without(
   conditions: Conditions,
 ) -> Hour {
   proved require are_lined_up(units, grid, conditions), conditions.demand.size == grid.towns.size
-  claim result.before == before and result.conditions == conditions
-  claim result.covers(grid) and result.is_in_merit_order(grid)
-  claim every it in result.runs() {
-    any unit in units { it.unit.stands_for(unit) }
-  }
+  claim result.is_run_with(grid, before, units, conditions)
 
   network = Network(grid, lines_out)
   var islands = List<Balance>()
@@ -230,6 +271,14 @@ fn Hour.trips(self) -> Int {
   claim (result == 0) == every it in @runs() { not it.unit.is_tripped() }
 
   @islands.sum(island => island.runs.count(it => it.unit.fault == :tripped))
+}
+
+fn Hour.trips_any_kept_by(self, other: Hour) -> Bool {
+  @islands.any(
+    island => island.runs.any(
+      it => it.unit.fault == :tripped and other.run_of(it.unit.generator).unit.fault != :tripped
+    )
+  )
 }
 
 pub fn Hour.island_of(self, town: Size) -> read Balance {
