@@ -9,6 +9,14 @@ pub data Plan { day: Int, offers: List<Offer> }
 pub type Flaw = not_own_generator(Size) | overlaps_earlier(Size)
 
 pub fn find_flaw(station: Str, offers: [Offer]) -> Flaw? {
+  // A plan passes just if it can't set a rival's price, or two prices for one generator's hour.
+  claim (result is none) == every at, offer in offers {
+    is_own(offer, station) and every earlier in offers[..at] {
+      earlier.generator != offer.generator
+        or max(earlier.from_hour, offer.from_hour) >= min(earlier.until_hour, offer.until_hour)
+    }
+  }
+
   for at, offer in offers {
     if not league_grid.generators.any(it => it.name == offer.generator and it.station == station) {
       return :not_own_generator(at)
@@ -18,6 +26,10 @@ pub fn find_flaw(station: Str, offers: [Offer]) -> Flaw? {
   }
 
   none
+}
+
+spec fn is_own(offer: Offer, station: Str) -> Bool {
+  any it in league_grid.generators { it.name == offer.generator and it.station == station }
 }
 
 fn overlap(a: Offer, b: Offer) -> Bool {

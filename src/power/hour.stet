@@ -304,9 +304,11 @@ pub fn Hour.run_of(self, generator: Generator) -> Run {
   panic("every generator is in an island")
 }
 
-// Whether `after` has the state that each generator's run left it in.
+// Whether `after` has the hour's demand and lines, and each generator as its run left it.
 pub spec fn Hour.ends_in(self, grid: Grid, after: GridState) -> Bool {
-  after.machines.size == grid.generators.size
+  after.demand == @conditions.demand
+    and after.lines_out == @lines_out
+    and after.machines.size == grid.generators.size
     and after.relief.size == grid.generators.size
     and every it in @runs(), i, generator in grid.generators {
       generator != it.unit.generator
@@ -316,7 +318,7 @@ pub spec fn Hour.ends_in(self, grid: Grid, after: GridState) -> Bool {
 
 pub fn Hour.state_after(self, grid: Grid) -> GridState {
   proved require @covers(grid)
-  claim @ends_in(grid, result) and result.demand == @conditions.demand
+  claim @ends_in(grid, result)
 
   runs = grid.generators.map(generator => @run_of(generator))
 
