@@ -12,6 +12,15 @@
   Letting a trainer enter demand or generators would reopen the question.
 - **Is there a highest price?** Demand doesn't respond to price, so a shift that the grid can't do
   without could charge anything. Prices run from 0 to 120 a MWh.
+- **May a shift learn a rival's price from a day that's been run?** Today it can. A generator that
+  can't fall faster is paid the dearest chosen offer, and its statement shows that `rate`. Plans
+  stand, so that may be tomorrow's price too. Paying its fuel cost would hide it, and pay less.
+- **Does a cut have to be the very smallest?** It's solved in fractions and rounded, so on drawn
+  days at least one cut in 13 is a megawatt more than it need be. An exact search is far slower.
+- **Should generators be turned down so that a repaired line can return?** They aren't, so a line
+  can in principle wait for good. On the league's grid a wait is very rare.
+- **May anyone who can reach the service use it?** Anyone can sign up, fill about 170 MB with 20
+  seasons, and seat any member without asking. An open network would need invitations.
 
 ## Rules that must always hold
 1. Each hour, the whole megawatts generated plus the demand left unserved equal the demand exactly.
@@ -21,7 +30,8 @@
 4. Dearer power is never taken in place of mine, unless a line or a generator's limits force it.
 5. I'm given a true reason for every megawatt that I'm told to turn down.
 6. A day is run once and paid once, and its results never change.
-7. No rival sees or changes my plan, and no shift knows of a breakdown or the real demand in advance.
+7. No rival reads or changes my plan, and no shift knows of a breakdown or the real demand in
+   advance.
 8. A day is run on the outlook that its forecast showed.
 
 ## Other rules
@@ -50,6 +60,7 @@
 - A generator that broke or tripped is cold. If its plan still offers it, it pays for another start
   and warms up again.
 - A repaired line stays `out` for as long as switching it back in would trip a generator.
+- A line that only fills up as output is shifted is `normal`, though an `overload` may name it.
 - A cut names the full lines that force it, and not those that only hold cheap power back. If either
   of two would force it alone, one is named. If only whole megawatts force it, every full line is.
 - In a shortage, towns are cut in the grid's order, largest first, as far as the lines allow.

@@ -50,7 +50,7 @@ to warm up. Gas takes three, and the jet none. Power is in whole MW, and money i
 4. A station earns its price for what it generates, less its fuel, its starts and its hours of
    heating.
 
-A generator is turned down when it makes less than the hour before, or less than was scheduled. The
+A generator is turned down when it makes less than the hour before, or less than was scheduled. Each
 reason is `lower_demand`, `cheaper_power`, `overload` (with the lines), `less_relief` (the lines need
 it less), `plan_ended`, `breakdown` or `tripped`. NOTES.md has the finer rules.
 
@@ -96,7 +96,9 @@ day that runs to its end. That a day always does is only tested.
   reverse on even ones. No single MW could move to a cheaper generator, or from a cut to any
   generator, without breaking a generator's limit or a line's.
 - A generator's instructions to turn down add up to exactly what it was turned down by, and each
-  reason is true of its hour. Which lines an `overload` names is only tested.
+  reason is true of its hour. It's never told of more `lower_demand`, `cheaper_power` or
+  `less_relief` than there was. That two generators aren't told of the same megawatts, and which
+  lines an `overload` names, are only tested.
 - Each generator has one entry an hour, with its plan's price. Its rate, fuel, starts and heating
   are exactly as NOTES.md says, and its station is paid the sum.
 - The real demand is within about 10% of the forecast for the outlook that the league had before the
@@ -104,7 +106,13 @@ day that runs to its end. That a day always does is only tested.
 
 **Proved of each part of the grid** (`Area.balance` in src/power/balance.stet)
 - A generator only trips if it can't stop within the hour, and the solver finds no dispatch that
-  keeps it on beside those that stayed. That the solver misses none is only tested.
+  keeps it on beside those that stayed.
+- Outside its plan, a generator comes down as fast as it can. It only eases if the solver finds no
+  dispatch that lets it stop, and then it still falls by a fifth.
+
+**Proved of plans** (`find_flaw` in src/plan.stet)
+- A plan passes just if it only offers its own station's generators, in hours that don't overlap.
+  That the route refuses any other is only tested.
 
 **Proved of every route,** and checked at each change too (src/state.stet)
 - A day's results never change, and a day pays each station once, by its statement. Nothing but
@@ -115,9 +123,10 @@ day that runs to its end. That a day always does is only tested.
 **Proved of secrets** (src/access.stet and src/privacy.stet)
 - A shift's request for a rival's plan or for the coming breakdowns is refused, and its list of
   statements has only its own.
-- No GET's reply or refusal depends on a rival's plan, or for anyone but the trainer, on a breakdown
-  to come. That leaves out timing, the replies to writes, and another league's list of breakdowns.
-  It trusts each handler to pass its real caller.
+- No GET's reply or refusal changes when a rival's plan does, or for anyone but the trainer, when a
+  breakdown to come does. That leaves out timing, the replies to writes, and another league's list
+  of breakdowns. It trusts each handler to pass its real caller. Once a day has been run on a plan,
+  its results can give a price away (see NOTES.md).
 
 **Checked at run time**
 - The limits of lines hold because every dispatch is checked in exact arithmetic before it's used.
@@ -126,8 +135,12 @@ day that runs to its end. That a day always does is only tested.
   quotas on leagues and breakdowns hold.
 
 **Only tested**
-- The flows obey Kirchhoff's laws, and each cut and each relieved line is reported with its cause.
-- A generator only trips in an hour when something near it newly breaks.
+- The flows obey Kirchhoff's laws, each relieved line is reported, and a cut names just the full
+  lines that force it.
+- A generator only trips in an hour when something near it newly breaks. A repair trips none, and a
+  repaired line only waits if it would.
+- The solver finds a safe dispatch if there is one, and cuts nothing for the lines if that can be
+  done. Its search stops after 200 tries, so it could miss one.
 - Relief cuts as little as it can, and then costs as little. It's solved in fractions and then
   rounded, so it can cut a megawatt or so more than the best whole numbers would.
 - The routes show the forecast that a day is then run on, run it with the standing plans and that
