@@ -214,11 +214,7 @@ fn Area.without_needless_easing(self, eased: Balance) -> Balance {
   }
 
   var balance = eased
-  while @with_one_stopped(balance) is some(next) {
-    invariant @is_served_by(balance) and only_differ_in_easing(balance, eased)
-
-    balance = next
-  }
+  while @with_one_stopped(balance) is some(next) { balance = next }
 
   balance
 }

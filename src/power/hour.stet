@@ -205,8 +205,6 @@ fn run_with_repairs(
   // One line can make room for another, so each time that one comes back, the rest are tried again.
   var next = 0
   while next < waiting.size {
-    invariant hour.is_run_with(grid, before, units, conditions)
-
     others = hour.lines_out.filter(line => line != waiting[next])
     trial = run_without(grid, before, others, units, conditions)
     if trial.trips_any_kept_by(hour) {
@@ -234,8 +232,9 @@ fn run_without(
   network = Network(grid, lines_out)
   var islands = List<Balance>()
   for done, towns in network.islands {
-    // Each island so far has its own towns' demand and generators.
     invariant islands.size == done
+
+    // Each island so far has its own towns' demand and generators.
     invariant every i, island in islands {
       is_island_of(island, network, network.islands[i], conditions)
         and has_units(island, units, network.islands[i])

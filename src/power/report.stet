@@ -111,6 +111,8 @@ pub fn HourReport.new(grid: Grid, at: Int, done: Hour) -> HourReport {
   for i, island in done.islands {
     invariant demand == done.islands[..i].sum(part => part.supplies.sum(it => it.demand))
     invariant unserved == done.islands[..i].sum(part => part.supplies.sum(it => it.unserved))
+
+    // Each island balances and explains its own cuts, so their totals do too.
     invariant generated + unserved == demand and cuts.sum(cut => cut.mw) == unserved
 
     demand += island.supplies.sum(it => it.demand)

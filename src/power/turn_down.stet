@@ -149,6 +149,7 @@ proof fn short_of_schedule(balance: Balance, rank: Int) {
   require 0 <= rank < balance.runs.size, balance.runs[rank].output < balance.runs[rank].scheduled
   claim is_held_back(balance, rank)
 
+  // The cheaper sources were scheduled at their ceilings, so it's a dearer one that made it up.
   made_up_later(balance.dispatch.taken, balance.dispatch.scheduled, rank)
 }
 
@@ -164,7 +165,5 @@ proof fn share_went_to_dearer(balance: Balance, rank: Int) {
 
   before = balance.runs.map(it => Int(it.unit.before.output())) + balance.supplies.map(_ => 0)
   sums.sums_agree(balance.dispatch.taken[..rank], balance.runs[..rank], mw => mw, it => it.output)
-  sums.sums_agree(before[..rank], balance.runs[..rank], mw => mw, it => it.unit.before.output())
-  prove before.sum() == balance.runs.sum(it => it.unit.before.output())
   made_up_later(balance.dispatch.taken, before, rank)
 }
