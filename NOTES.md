@@ -30,8 +30,8 @@
 4. Dearer power is never taken in place of mine, unless a line or a generator's limits force it.
 5. I'm given a true reason for every megawatt that I'm told to turn down.
 6. A day is run once and paid once, and its results never change.
-7. No rival reads or changes my plan, and no shift knows of a breakdown or the real demand in
-   advance.
+7. No rival sees or changes my plan, and no shift knows of a breakdown or the real demand in advance.
+   What a past day shows of my prices is an open question, above.
 8. A day is run on the outlook that its forecast showed.
 
 ## Other rules
