@@ -83,8 +83,7 @@ fn tripped_in(done: Hour) -> Set<Text> {
 
 // The generators that would trip in the hour, if just those lines were out.
 fn tripped_without(lines: [Size], grid: Grid, before: GridState, given: Conditions) -> Set<Text> {
-  forced = Conditions { ..given, broken: grid.line_names(lines) }
-  tripped_in(run(grid, GridState { ..before, lines_out: [] }, forced))
+  tripped_in(run_without(grid, before, lines, merit_order(grid, before, given), given))
 }
 
 // A drawn day hardly ever has a line that waits, so here half of the lines change every six hours.
