@@ -126,8 +126,7 @@ fn Island.no_margins(self) -> List<F64> { List.filled(@network.branches.size, 0.
 
 const margin_step = 0.125
 
-// Ruling out all whole amounts can take over 20,000 tries, and other writers wait while a day is
-// run.
+// A full search can take over 20,000 tries, and other writers wait while a day is run.
 const max_tries = 200
 
 // Looks for safe whole amounts by branch and bound. If the solver takes a fraction from a town's
