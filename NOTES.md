@@ -1,26 +1,11 @@
 # Notes
 
 ## Open questions about the spec
-- **Is a generator paid its own price, or one price for the whole market?** "What to charge" is
-  read as its own price.
-- **What gives way when a breakdown leaves a generator's output with nowhere to go?** Cutting demand
-  can't help then. "Short of a breakdown" is read as letting that generator trip, even though it
-  was something else that broke.
-- **What if demand falls faster than the generators can turn down?** Then the balance and the limits
-  couldn't both hold. The service makes up the demand, so it rules this out: no town's demand falls
-  by more than a fifth in an hour, and every generator can shed a fifth of its capacity in an hour.
-  Letting a trainer enter demand or generators would reopen the question.
-- **Is there a highest price?** Demand doesn't respond to price, so a shift that the grid can't do
-  without could charge anything. Prices run from 0 to 120 a MWh.
-- **May a shift learn a rival's price from a day that's been run?** Today it can. A generator that
-  can't fall faster is paid the dearest chosen offer, and its statement shows that `rate`. Plans
-  stand, so that may be tomorrow's price too. Paying its fuel cost would hide it, and pay less.
-- **Does a cut have to be the very smallest?** It's solved in fractions and rounded, so on drawn
-  days at least one cut in 13 is a megawatt more than it need be. An exact search is far slower.
-- **Should generators be turned down so that a repaired line can return?** They aren't, so a line
-  can in principle wait for good. On the league's grid a wait is very rare.
-- **May anyone who can reach the service use it?** Anyone can sign up, fill about 170 MB with 20
-  seasons, and seat any member without asking. An open network would need invitations.
+- **Is a generator `warm` if its last hour of heating ended at midnight?** It's shown as `warm`,
+  since the next day finds it ready to sell. Its last entry in the statement still says `warming`.
+- **Does the order of breakdowns count, for a rehearsal to be faithful?** It does. A real day lists
+  what's `broken`, and tries repaired lines, in the order that the trainer added them. A rehearsal
+  goes by the order of its what-ifs. Using the grid's order in both would change real days' answers.
 
 ## Rules that must always hold
 1. Each hour, the whole megawatts generated plus the demand left unserved equal the demand exactly.
@@ -30,11 +15,26 @@
 4. Dearer power is never taken in place of mine, unless a line or a generator's limits force it.
 5. I'm given a true reason for every megawatt that I'm told to turn down.
 6. A day is run once and paid once, and its results never change.
-7. No rival sees or changes my plan, and no shift knows of a breakdown or the real demand in advance.
-   What a past day shows of my prices is an open question, above.
+7. No rival sees or changes my plan, and no shift knows of a breakdown or the real demand in
+   advance. What a finished day shows, such as a rate or a generator's state at midnight, is no
+   secret.
 8. A day is run on the outlook that its forecast showed.
+9. A rehearsal is faithful. Given the plans, breakdowns and demand that the real day turns out to
+   have, it gives exactly that day's report and my statement.
+10. A rehearsal changes nothing, and nobody else in the league can tell that I ran one.
+11. A rehearsal gives nothing away. Its reply or refusal is the same whatever the other stations
+    have submitted, and whatever breakdowns are to come, even for the trainer.
+12. A statement's totals agree exactly with its entries, whenever its day was run.
 
 ## Other rules
+- A generator is paid its own price, and not one price for the whole market.
+- Prices run from 0 to 120 a MWh, even for a shift that the grid can't do without.
+- A generator may trip when something else's breakdown leaves its output with nowhere to go.
+- No town's demand falls by more than a fifth in an hour, and every generator can shed a fifth of
+  its capacity in an hour. Otherwise rules 1 and 2 couldn't both hold.
+- A cut needn't be the very smallest. It's rounded, and can be a megawatt or so more.
+- No generator is turned down so that a repaired line can return, even if the line waits for good.
+- Anyone who can reach the service may sign up and found leagues, with no invitation.
 - A shift is one account. Any trainer may seat any member by name, and that member may leave. Nobody
   has two roles in one league.
 - A plan stands for later days until it's replaced, or its shift leaves.
@@ -45,7 +45,8 @@
 - The real demand is drawn as the day is run, and is within about 10% of the forecast.
 - Equal prices are taken in the order of the grid's generators on odd days, and in reverse on even.
 - Output that's only taken because a generator can't fall faster is paid no more than the dearest
-  offer that was chosen on its part of the grid in that hour, or its fuel cost if none was.
+  offer that was chosen on its part of the grid in that hour, or its fuel cost if none was. So its
+  `rate` can be a rival's price.
 - A generator pays for heating in each hour that it's offered and sound, or still generating, and
   for a start if it was cold before that.
 - Output outside a plan is paid its fuel cost at most. Nothing is paid for being turned down, and
@@ -66,3 +67,5 @@
 - In a shortage, towns are cut in the grid's order, largest first, as far as the lines allow.
 - A season has 365 days. A trainer has at most 20 leagues, each with at most 200 breakdowns to come.
 - A trainer has to delete their leagues before their account.
+- A rehearsal with more than 200 what-ifs is 400. Real breakdowns don't count toward that.
+- Once the season is over, a rehearsal is refused as a plan is, with `too_late` or `no_such_day`.

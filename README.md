@@ -11,6 +11,9 @@ reason for every instruction to turn down.
     tmp/main
 
 It listens on `HOST` and `PORT` (127.0.0.1:8080), and keeps its data in the folder `DATA` (data).
+It's meant for a trusted network: anyone who can reach it can sign up, fill about 170 MB with 20
+seasons, and seat any member without asking.
+
 This plays one day, using curl and jq:
 
 ```sh
@@ -126,7 +129,7 @@ day that runs to its end. That a day always does is only tested.
 - No GET's reply or refusal changes when a rival's plan does, or for anyone but the trainer, when a
   breakdown to come does. That leaves out timing, the replies to writes, and another league's list
   of breakdowns. It trusts each handler to pass its real caller. Once a day has been run on a plan,
-  its results can give a price away (see NOTES.md).
+  its results can show a price, which is then no secret.
 
 **Checked at run time**
 - The limits of lines hold because every dispatch is checked in exact arithmetic before it's used.
