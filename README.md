@@ -75,6 +75,7 @@ These are under `/leagues/:id`, and give 404 to anyone outside that league:
 | `PUT /stations/:station/shift` | trainer | Seating a member |
 | `DELETE /stations/:station/shift` | trainer, that shift | Giving the station back to the house |
 | `GET /forecast` | all | The next day's demand, by hour and town |
+| `GET /generators` | all | Each one's `state`, `output` and `hours_to_warm`, as the next day will find it |
 | `PUT /stations/:station/plan` | that shift | Submitting or replacing the next day's plan |
 | `GET /stations/:station/plan` | trainer, that shift | The plan that stands |
 | `POST /days/:day/breakdowns` | trainer | Breaking a line or a generator on a day to come |

@@ -60,6 +60,12 @@ pub fn League.role_of(self, member_id: Str) -> Role? {
 
 pub fn League.is_over(self) -> Bool { @next_day > season_days }
 
+pub fn League.check_is_in_season(self) {
+  if @is_over() {
+    fail error.conflict("the season is over", code: "season_over")
+  }
+}
+
 // Requests name the day that they mean, so that a late or repeated one can't act on the day after.
 pub fn League.check_is_next(self, day: Int) {
   claim succeeds == (day == @next_day and day <= season_days)

@@ -213,13 +213,60 @@ test "a rival can't tell what Ann is charging, or what's going to break" with sc
   })
 }
 
-test "the forecast gives no secret away" with scenarios {
+test "the forecast gives no secret away" with scenarios { check_keeps_secrets("forecast") }
+test "the generators give no secret away" with scenarios { check_keeps_secrets("generators") }
+
+fn check_keeps_secrets(page: Str) {
   with_server(() => {
     game = new_game()
-    before = game.bo.get("{game.path}/forecast").body
+    before = game.bo.get("{game.path}/{page}").body
     expect game.ann.put(game.alder_plan(), coal_plan(1)).status() == 200
     expect game.break_down(1, "birch-coal").status() == 201
-    expect game.bo.get("{game.path}/forecast").body == before
+    expect game.bo.get("{game.path}/{page}").body == before
+  })
+}
+
+// The state, output and hours to warm of the generator at that place in the grid's order.
+fn warmth(tonight: Reply, at: Int) -> (Text, Int, Int) {
+  (
+    tonight.text_at("generators.{at}.state"),
+    tonight.int_at("generators.{at}.output"),
+    tonight.int_at("generators.{at}.hours_to_warm"),
+  )
+}
+
+// Day 1's plan, if it only offers alder's coal, and only from that hour.
+fn late_coal_plan(from_hour: Int) -> Text {
+  coal_plan(1).replace(`"from_hour":0`, "\"from_hour\":{from_hour}")
+}
+
+test "everyone in a new league sees that its generators are all warm" with scenarios {
+  with_server(() => {
+    game = new_game()
+    tonight = game.bo.get("{game.path}/generators")
+    grid = anonymous().get("/grid")
+    expect tonight.int_at("day") == 1 and tonight.int_at("generators.size") == 12
+    for i, output in [160, 0, 0, 160, 0, 0, 128, 0, 0, 129, 0, 0] {
+      expect tonight.text_at("generators.{i}.generator") == grid.text_at("generators.{i}.name")
+      expect warmth(tonight, i) == ("warm", output, 0)
+    }
+
+    expect game.trainer.get("{game.path}/generators").body == tonight.body
+    expect sign_up("cy").get("{game.path}/generators").status() == 404
+  })
+}
+
+test "the generators are shown as the next day will find them" with scenarios {
+  (from_hour, coal, hours_left) = each((20, "warming", 4), (17, "warming", 1), (16, "warm", 0))
+  with_server(() => {
+    game = new_game()
+    expect game.ann.put(game.alder_plan(), late_coal_plan(from_hour)).status() == 200
+    expect game.run(1).status() == 200
+
+    tonight = game.bo.get("{game.path}/generators")
+    expect tonight.int_at("day") == 2
+    expect warmth(tonight, 0) == (coal, 0, hours_left)
+    expect warmth(tonight, 1) == ("cold", 0, 3) and warmth(tonight, 2) == ("cold", 0, 0)
   })
 }
 

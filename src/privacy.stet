@@ -85,6 +85,17 @@ pub fn kept_by_forecast(
   secret.is_kept(edit state, caller, it => briefing_routes.forecast_for(it, caller, id))
 }
 
+pub fn kept_by_generators(
+  secret: Secret,
+  edit state: State,
+  caller: SignedIn<Text>,
+  id: Str,
+) -> ProofOnly<Bool> fails nothing {
+  claim result
+
+  secret.is_kept(edit state, caller, it => briefing_routes.generators_for(it, caller, id))
+}
+
 pub fn kept_by_plan(
   secret: Secret,
   edit state: State,

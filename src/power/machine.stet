@@ -56,6 +56,16 @@ pub fn Machine.after(self, status: Status, output: Megawatts) -> Machine {
   }
 }
 
+// The hours of heating that it still needs before it can sell.
+pub fn Machine.hours_to_warm(self, generator: Generator) -> Size {
+  // If it's offered, it sells just when there are none left.
+  claim (result == 0) == (@status(generator, true) is :running)
+  claim if self is :cold { result == generator.warm_up_hours }
+  claim if self is :warming(hours) and result > 0 { hours + result == generator.warm_up_hours }
+
+  if self is :warm(_) { 0 } else { generator.warm_up_hours - @hours_warmed() }
+}
+
 fn Machine.hours_warmed(self) -> Size {
   if self is :warming(hours) { hours } else { 0 }
 }

@@ -32,3 +32,18 @@ test "a generator stays warm until it has stopped" {
 test "a running generator can only fall by its ramp" {
   expect Machine.warm(200).window(slow, :running) == Window { floor: 80, ceiling: 300 }
 }
+
+test "after any plan, a generator sells once it's had the hours that it's said to need" (
+  plan: List<Bool>,
+) {
+  generator = generator_at("a", ramp: 120, warm_up_hours: each(0, 1, 3))
+  var machine = Machine.cold
+  for is_planned in plan {
+    status = machine.status(generator, is_planned)
+    machine = machine.after(status, machine.window(generator, status).ceiling)
+  }
+
+  marks = plan.map(is_planned => if is_planned { "#" } else { "." }).join("")
+  later = outputs(generator, "{marks}####")
+  expect later[plan.size..].find_where(mw => mw > 0) == machine.hours_to_warm(generator)
+}
