@@ -57,6 +57,10 @@ A generator is turned down when it makes less than the hour before, or less than
 reason is `lower_demand`, `cheaper_power`, `overload` (with the lines), `less_relief` (the lines need
 it less), `plan_ended`, `breakdown` or `tripped`. NOTES.md has the finer rules.
 
+A statement has an entry for each generator's hour, and `totals` for each generator's day: its
+`output` in MWh, the `starts` that it paid for, its `revenue`, `costs` and `earnings`, and the
+megawatts that it was `turned_down` for each reason.
+
 ## Routes
 
 | Route | Who | For |

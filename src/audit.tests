@@ -6,6 +6,7 @@ import ./power/hour { GridState }
 import ./power/report { HourReport }
 import ./power/samples { random_play }
 import ./power/statement { Entry }
+import ./power/totals { Totaled }
 import ./power/turn_down { Reason, TurnDown }
 import ./results { run_day }
 
@@ -361,6 +362,44 @@ test "each entry has its plan's price, and is paid and charged by the rules" (se
       is_start = at == 0 or not is_heated(hours[at - 1].entries[i])
       heating = Int(generator.hourly_cost) + if is_start { generator.start_cost } else { 0 }
       expect entry.heating_cost == if is_heated(entry) { heating } else { 0 }
+    }
+  }
+}
+
+test "a statement's totals are its entries', with a start each time that heating began" (
+  seed: u64,
+) {
+  (grid, days) = random_play(seed)
+  var state = GridState.cold(grid), heated = Set<Text>()
+  for statement in days.flat_map(today => run_day(grid, today, edit state).statements) {
+    // Each entry is taken off its generator's totals, which should leave nothing.
+    var left = Totaled(grid, statement).totals
+    expect left.map(it => it.generator)
+      == statement.entries.filter(it => it.hour == 0).map(it => it.generator)
+    expect left.sum(it => it.earnings) == statement.earnings
+    expect left.all(it => it.earnings == it.revenue - it.costs)
+    expect left.all(it => it.turned_down.all((_, mw) => mw > 0))
+
+    for entry in statement.entries {
+      edit own = left.first_where(it => it.generator == entry.generator) else panic("it has totals")
+      own.output -= entry.output
+      own.revenue -= entry.revenue
+      own.costs -= entry.fuel_cost + entry.heating_cost
+      for step in entry.turn_downs { own.turned_down[step.reason.name] -= step.mw }
+
+      if not is_heated(entry) {
+        _ = heated.swap_remove(entry.generator)
+      } else if not heated.has(entry.generator) {
+        heated.add(entry.generator)
+
+        // On a drawn grid a start can be free, and then it isn't paid for.
+        own.starts -= grid.generators.count(it => it.name == entry.generator and it.start_cost > 0)
+      }
+    }
+
+    for own in left {
+      expect (own.output, own.starts, own.revenue, own.costs) == (0, 0, 0, 0)
+      expect own.turned_down.all((_, mw) => mw == 0)
     }
   }
 }

@@ -7,8 +7,9 @@ import server/verbs { Verbs }
 import ./access
 import ./plan { house_offers }
 import ./power/day { Breakdown }
+import ./power/map { league_grid }
 import ./power/report { HourReport }
-import ./power/statement { Statement }
+import ./power/totals { Totaled }
 import ./results { play_day }
 import ./state { State, database }
 
@@ -61,12 +62,13 @@ pub fn report_for(state: State, caller: SignedIn<Text>, id: Str, day: Int) -> Da
   DayReport { day, hours: access.viewer_for(state, caller, id).hours(state, day) }
 }
 
-pub data DayStatements is Json { day: Int, statements: List<Statement> }
+pub data DayStatements is Json { day: Int, statements: List<Totaled> }
 
 fn show_statements(caller: SignedIn<Text>, request: Request, id: Str, day: Int) -> DayStatements {
   database.read(request, state => statements_for(state, caller, id, day))
 }
 
 pub fn statements_for(state: State, caller: SignedIn<Text>, id: Str, day: Int) -> DayStatements {
-  DayStatements { day, statements: access.viewer_for(state, caller, id).statements(state, day) }
+  statements = access.viewer_for(state, caller, id).statements(state, day)
+  DayStatements { day, statements: statements.map(it => Totaled(league_grid, it)) }
 }

@@ -333,6 +333,28 @@ test "a shift sees its own statement, and the trainer sees them all" with scenar
   })
 }
 
+// A generator's output, starts, revenue, costs and earnings, from the totals at that path.
+fn figures(reply: Reply, totals: Str) -> List<Int> {
+  ["output", "starts", "revenue", "costs", "earnings"].map(name => reply.int_at("{totals}.{name}"))
+}
+
+test "a statement has totals for each of the station's generators" with scenarios {
+  with_server(() => {
+    game = new_game()
+    expect game.ann.put(game.alder_plan(), late_coal_plan(20)).status() == 200
+    expect game.run(1).status() == 200
+
+    own = game.alder_statement(1)
+    expect own.int_at("statements.0.totals.size") == 3
+    expect own.text_at("statements.0.totals.0.generator") == "alder-coal"
+    expect figures(own, "statements.0.totals.0") == [320, 1, 6400, 19_600, -13_200]
+    expect own.json_at("statements.0.totals.0.turned_down") == `{"plan_ended":160}`
+
+    all = game.trainer.get("{game.path}/days/1/statements")
+    expect all.text_at("statements.3.totals.2.generator") == "damson-jet"
+  })
+}
+
 test "a plan that races two runs is either used or refused, and the day runs once" with scenarios {
   set_time_limit(5m)
   with_server(() => {
