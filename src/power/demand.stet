@@ -74,13 +74,65 @@ pub fn draw_actual(expected: DayDemand, before: [Megawatts], edit rng: Rng) -> D
       }
 
       percent = 100 + grid_error + rng.between(-max_town_error, max_town_error)
-      last[town] = limit_fall(last[town], (mw * percent + 50) / 100)
+      last[town] = next_demand(last[town], mw, percent)
     }
 
     actual.push(last)
   }
 
   actual
+}
+
+pub type DemandPercent = Int where 90 <= it <= 110
+
+// Whether each town's demand is that share of its forecast, or else is as low as it can fall from
+// the hour before.
+pub spec fn is_scaled(
+  scaled: DayDemand,
+  expected: DayDemand,
+  before: [Megawatts],
+  percent: Int,
+) -> Bool {
+  scaled.size == expected.size and every at, towns in scaled {
+    is_scaled_in_hour(towns, expected[at], if at == 0 { before } else { scaled[at - 1] }, percent)
+  }
+}
+
+spec fn is_scaled_in_hour(
+  scaled: [Megawatts],
+  expected: [Megawatts],
+  before: [Megawatts],
+  percent: Int,
+) -> Bool {
+  scaled.size == expected.size == before.size and every town, mw in scaled {
+    is_enough(mw, expected[town] * percent, before[town])
+      and not is_enough(mw - 1, expected[town] * percent, before[town])
+  }
+}
+
+// Whether `mw` is less than half a megawatt short of its share, and has fallen by a fifth at most.
+spec fn is_enough(mw: Int, hundredths: Int, before: Int) -> Bool {
+  hundredths - mw * 100 < 50 and mw * 5 >= before * 4
+}
+
+// A rehearsal's demand. `before` is each town's demand in the hour before the first.
+pub fn scale(expected: DayDemand, before: [Megawatts], percent: DemandPercent) -> DayDemand {
+  require every towns in expected { towns.size == before.size }
+  claim is_scaled(result, expected, before, percent)
+
+  var scaled = DayDemand(), last = copy before
+  for at, towns in expected {
+    invariant scaled.size == at and last == if at == 0 { before } else { scaled[at - 1] }
+
+    last = List.filled_by(towns.size, town => next_demand(last[town], towns[town], percent))
+    scaled.push(last)
+  }
+
+  scaled
+}
+
+fn next_demand(last: Megawatts, expected: Megawatts, percent: Int) -> Megawatts {
+  limit_fall(last, (expected * percent + 50) / 100)
 }
 
 // A town's demand falls by at most a fifth in an hour, and every generator can shed a fifth of its

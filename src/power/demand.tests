@@ -25,4 +25,14 @@ test "the real demand is near the forecast, and never falls by over a fifth" (
   }
 }
 
+test "a share of the forecast is rounded to the nearest megawatt, and halves go up" {
+  expect scale([[104, 105, 106, 115]], [0, 0, 0, 0], 90) == [[94, 95, 95, 104]]
+  expect scale([[104, 105, 106, 115]], [0, 0, 0, 0], 110) == [[114, 116, 117, 127]]
+}
+
+test "a share of the forecast is held up by the hour before, even across midnight" {
+  expect scale([[50, 100], [50, 50], [50, 100], [50, 100]], [101, 0], 90)
+    == [[81, 90], [65, 72], [52, 90], [45, 90]]
+}
+
 expect limit_fall(101, 0) == 81
