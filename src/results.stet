@@ -1,11 +1,11 @@
-// Playing a league's next day, and what's kept of it.
+// Playing or rehearsing a league's next day, and what's kept of it.
 part proofs/results
 
 import random { Rng }
 import ./league { League }
 import ./power/balance { Run }
 import ./power/day { Breakdown, Day, Offer }
-import ./power/demand
+import ./power/demand { DayDemand }
 import ./power/grid { Generator, Grid, hours_per_day }
 import ./power/hour { GridState, Hour }
 import ./power/machine { Machine, limits_allow }
@@ -104,6 +104,13 @@ pub spec fn Results.tells(self, grid: Grid, today: Day, from: GridState, to: Gri
     and any hours: List<Hour> { today.leads(grid, from, hours, to) and @is_of(grid, hours) }
 }
 
+pub spec fn Results.has_demand(self, actual: DayDemand) -> Bool {
+  actual.size == @hours.size and every at, report in @hours {
+    report.towns.size == actual[at].size
+      and every i, town in report.towns { town.demand == actual[at][i] }
+  }
+}
+
 // The real demand is only drawn now, so nobody could have known it when they planned.
 pub fn play_day(
   edit league: League,
@@ -126,6 +133,11 @@ pub fn play_day(
       and result.tells(league_grid, today, (old league).grid_state, league.grid_state)
   }
 
+  // Beforehand, a rehearsal with the demand that the reports show would have given these results.
+  claim any actual: DayDemand {
+    result.has_demand(actual) and result == rehearse_day(old league, actual, offers, breakdowns)
+  }
+
   // Each station is paid its own statement's earnings, and the seats are otherwise left alone.
   claim league.seats.size == (old league).seats.size == result.statements.size
   claim every i, seat in (old league).seats {
@@ -146,6 +158,18 @@ pub fn play_day(
   league.next_day += 1
   league.outlook = demand.draw_outlook(edit rng)
   results
+}
+
+// Runs the league's next day on paper.
+pub fn rehearse_day(
+  league: League,
+  assumed: DayDemand,
+  offers: [Offer],
+  breakdowns: [Breakdown],
+) -> Results {
+  var state = copy league.grid_state
+  today = Day { number: league.next_day, demand: assumed, offers, breakdowns }
+  run_day(league_grid, today, edit state)
 }
 
 // Takes `state` from one midnight to the next, and returns all that the league is told of the day.

@@ -1,6 +1,8 @@
 import ./league { Person }
 import ./plan { house_offers }
 import ./power/demand { Outlook }
+import ./power/grid { Megawatts }
+import ./power/samples { league_days }
 
 test "on a first day that's left to the house, lines fill up but the lights stay on" (seed: u64) {
   var league = League("Winter", Person { id: "t", name: "tess" }), rng = random.new(seed)
@@ -55,4 +57,14 @@ test "a season has plenty of every outlook" {
   })
 
   expect Outlook.all.all(outlook => outlooks.count(it => it == outlook) >= 60)
+}
+
+test "a rehearsal with a day's real demand has that day's results" (seed: u64) {
+  var league = League("Winter", Person { id: "t", name: "tess" }), rng = random.new(seed)
+  for Day { offers, breakdowns, .. } in league_days(edit rng) {
+    eve = copy league
+    real = play_day(edit league, offers, breakdowns, edit rng)
+    actual = real.hours.map(report => report.towns.map(it => Megawatts(it.demand)))
+    expect rehearse_day(eve, actual, offers, breakdowns) == real
+  }
 }

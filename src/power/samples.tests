@@ -100,7 +100,7 @@ fn random_breakdowns(grid: Grid, edit rng: Rng) -> List<Breakdown> {
 }
 
 // Three days as a league might play them, with real demand, and prices that change at noon.
-fn league_days(edit rng: Rng) -> List<Day> {
+pub fn league_days(edit rng: Rng) -> List<Day> {
   var last: List<Megawatts> = league_grid.towns.map(_ => 0)
   List.filled_by(3, i => {
     expected = demand.forecast(league_grid, demand.draw_outlook(edit rng))
