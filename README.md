@@ -26,6 +26,12 @@ league=$api/leagues/$(curl -s -H "$tess" $api/leagues --json '{"name": "Winter"}
 curl -s -H "$tess" -X PUT $league/stations/alder/shift --json '{"name": "ann"}'
 
 curl -s -H "$ann" $league/forecast
+curl -s -H "$ann" $league/generators
+curl -s -H "$ann" $league/stations/alder/rehearsal --json '{"day": 1,
+  "offers": [{"generator": "alder-coal", "price": 55}],
+  "rivals": {"birch": [{"generator": "birch-coal", "price": 50}]},
+  "breakdowns": [{"equipment": "northmoor-midvale", "from_hour": 17, "until_hour": 20}],
+  "demand_percent": 105}' | jq .statement.totals
 curl -s -H "$ann" -X PUT $league/stations/alder/plan --json '{"day": 1, "offers": [
   {"generator": "alder-coal", "price": 55},
   {"generator": "alder-gas", "price": 62, "from_hour": 4, "until_hour": 22}]}'
@@ -61,6 +67,19 @@ A statement has an entry for each generator's hour, and `totals` for each genera
 `output` in MWh, the `starts` that it paid for, its `revenue`, `costs` and `earnings`, and the
 megawatts that it was `turned_down` for each reason.
 
+## Rehearsing
+
+A rehearsal runs the next day on paper, from the grid as the last day left it. Nothing is drawn at
+random, submitted or paid. Its body has `day`, and may have:
+
+- `offers`: the plan to try. Without it, the station's standing plan is used, or else the house's.
+- `rivals`: guesses, from a station's name to its offers. Any other rival follows the house's plan.
+- `breakdowns`: up to 200 what-ifs. The real ones to come play no part, even for the trainer.
+- `demand_percent`: the share of the forecast to assume, from 90 to 110 (100). Halves are rounded
+  up, and a town's demand is held up where it would fall by more than a fifth in an hour.
+
+The reply has `day`, the `hours` of a day's report, and that station's `statement`.
+
 ## Routes
 
 | Route | Who | For |
@@ -80,6 +99,7 @@ These are under `/leagues/:id`, and give 404 to anyone outside that league:
 | `DELETE /stations/:station/shift` | trainer, that shift | Giving the station back to the house |
 | `GET /forecast` | all | The next day's demand, by hour and town |
 | `GET /generators` | all | Each one's `state`, `output` and `hours_to_warm`, as the next day will find it |
+| `POST /stations/:station/rehearsal` | trainer, that shift | Trying the next day on paper |
 | `PUT /stations/:station/plan` | that shift | Submitting or replacing the next day's plan |
 | `GET /stations/:station/plan` | trainer, that shift | The plan that stands |
 | `POST /days/:day/breakdowns` | trainer | Breaking a line or a generator on a day to come |

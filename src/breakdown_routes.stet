@@ -33,15 +33,19 @@ fn add(caller: SignedIn<Text>, request: Request, id: Str, day: Int, new: Breakdo
     viewer = access.writer_for(state, tx, id)
     viewer.permit(:train)
     viewer.league.check_is_ahead(day)
-    if not league_grid.equipment().has(new.equipment) {
-      fail error.bad_request("no line or generator has that name", code: "no_such_equipment")
-    }
+    check_equipment(new)
 
     breakdown_id = tx.new_id()
     pending = PendingBreakdown { day, breakdown: new }
     state.breakdowns.insert((id, breakdown_id), Private(id, pending))
     Created(view(breakdown_id, pending)).respond()
   })
+}
+
+pub fn check_equipment(breakdown: Breakdown) {
+  if not league_grid.equipment().has(breakdown.equipment) {
+    fail error.bad_request("no line or generator has that name", code: "no_such_equipment")
+  }
 }
 
 pub data BreakdownList is Json { breakdowns: List<BreakdownView> }

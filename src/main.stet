@@ -19,6 +19,7 @@ import ./day_routes
 import ./league_routes
 import ./plan_routes
 import ./privacy
+import ./rehearsal_routes
 import ./state { database }
 
 // A league's private rows can only be opened for one of its members.
@@ -30,6 +31,7 @@ claim never uses private_rows.read_as except [
 
 fn add_routes(edit router: http.Router<Text>) {
   briefing_routes.add_routes(edit router)
+  rehearsal_routes.add_routes(edit router)
   add_play_routes(edit router)
 }
 

@@ -170,8 +170,8 @@ test "a plan is refused if it's wrong, or isn't the caller's to make" with scena
   })
 }
 
-// The next test tries every number that it's shown in every input, in pairs. A forecast has too
-// many for that to finish, so it has a test of its own.
+// The next test tries every number that it's shown in every input, in pairs. A briefing or a
+// rehearsal has too many for that to finish, so those have tests of their own.
 fn without_briefing(scenario: fn()) {
   scenarios.run(() => {
     serve_play_routes() catch _ { return 1 }
@@ -424,6 +424,146 @@ test "a breakdown needs the trainer, real equipment and a day that's to come" wi
   })
 }
 
+// COAL in the body stands for an offer of alder's coal at 30.
+fn Game.rehearse_as(self, client: TestClient, station: Str, body: Str) -> Reply {
+  coal = `{"generator":"alder-coal","price":30}`
+  client.post("{@path}/stations/{station}/rehearsal", body.replace("COAL", coal))
+}
+
+fn Game.rehearse(self, body: Str) -> Reply { @rehearse_as(@ann, "alder", body) }
+
+fn coal_totals(rehearsed: Reply) -> (List<Int>, Text) {
+  (figures(rehearsed, "statement.totals.0"), rehearsed.json_at("statement.totals.0.turned_down"))
+}
+
+fn coal_entry(hour: Int) -> Text { "statement.entries.{hour * 3}" }
+
+test "a shift rehearses a plan, and nothing is submitted or paid" with scenarios {
+  with_server(() => {
+    game = new_game()
+    tried = game.rehearse(`{"day":1,"offers":[COAL]}`)
+    expect tried.status() == 200 and tried.int_at("day") == 1
+    expect tried.int_at("hours.0.demand") == 518 and tried.int_at("hours.18.demand") == 1000
+    expect coal_totals(tried) == ([3840, 0, 115_200, 98_400, 16_800], `{}`)
+    for idle in ["statement.totals.1", "statement.totals.2"] {
+      expect figures(tried, idle) == [0, 0, 0, 0, 0] and tried.json_at("{idle}.turned_down") == `{}`
+    }
+
+    expect game.ann.get(game.alder_plan()).int_at("offers.size") == 3
+    for i in 0..4 {
+      expect game.ann.get(game.path).int_at("standings.{i}.earnings") == 0
+    }
+
+    expect game.ann.get("{game.path}/days/1").status() == 404
+  })
+}
+
+test "a rehearsal shows what it costs to offer the coal from hour 6" with scenarios {
+  with_server(() => {
+    tried = new_game().rehearse(late_coal_plan(6))
+    expect [0, 1, 2, 3, 14].map(hour => tried.int_at("{coal_entry(hour)}.output"))
+      == [128, 96, 64, 32, 32]
+    for hour in 6..=13 {
+      expect tried.text_at("{coal_entry(hour)}.status") == "warming"
+    }
+
+    expect coal_totals(tried) == ([1600, 1, 44_800, 57_800, -13_000], `{"plan_ended":160}`)
+  })
+}
+
+test "a what-if breaks a generator in the rehearsal alone" with scenarios {
+  with_server(() => {
+    game = new_game()
+    what_if = `{"equipment":"alder-coal","from_hour":10,"until_hour":12}`
+    tried = game.rehearse(`{"day":1,"offers":[COAL],"breakdowns":[` + what_if + `]}`)
+    expect coal_totals(tried) == ([1920, 1, 57_600, 64_200, -6600], `{"breakdown":160}`)
+    expect game.trainer.get("{game.path}/breakdowns").int_at("breakdowns.size") == 0
+  })
+}
+
+test "a rehearsal can have less demand than the forecast" with scenarios {
+  with_server(() => {
+    tried = new_game().rehearse(`{"day":1,"offers":[COAL],"demand_percent":90}`)
+    expect tried.int_at("hours.0.demand") == 466 and tried.int_at("{coal_entry(0)}.output") == 145
+    expect coal_totals(tried) == ([3825, 0, 114_750, 98_100, 16_650], `{"lower_demand":15}`)
+  })
+}
+
+test "a rehearsal follows the guesses at its rivals' plans" with scenarios {
+  with_server(() => {
+    body = `{"day":1,"offers":[COAL],"rivals":{"birch":[],"cedar":[],"damson":[]}}`
+    tried = new_game().rehearse(body)
+    expect tried.int_at("hours.0.unserved") == 37
+    expect tried.int_at("hours.18.generated") == 160 and tried.int_at("hours.18.unserved") == 840
+    expect coal_totals(tried) == ([3840, 0, 115_200, 98_400, 16_800], `{}`)
+  })
+}
+
+test "without offers, a rehearsal has the standing plan, or else the house's" with scenarios {
+  with_server(() => {
+    game = new_game()
+    offer = "{coal_entry(0)}.offer"
+    expect game.rehearse(`{"day":1}`).int_at(offer) == 40
+
+    expect game.ann.put(game.alder_plan(), coal_plan(1, price: 25)).status() == 200
+    expect game.run(1).status() == 200
+    expect game.rehearse(`{"day":2}`).int_at(offer) == 25
+    expect game.rehearse(`{"day":2,"offers":[COAL]}`).int_at(offer) == 30
+    expect game.rehearse(`{"day":2,"offers":[]}`).text_at("{coal_entry(0)}.status") == "stopping"
+  })
+}
+
+test "only a station's shift or the trainer rehearses it" with scenarios {
+  with_server(() => {
+    game = new_game()
+    stranger = sign_up("cy")
+    for body in [`{"day":1}`, `{"day":1,"offers":[COAL]}`, `{"day":2}`] {
+      expect game.rehearse_as(game.bo, "alder", body).status() == 403
+      expect game.rehearse_as(stranger, "alder", body).status() == 404
+      expect game.rehearse_as(game.trainer, "elm", body).status() == 404
+    }
+
+    unseated = game.rehearse_as(game.trainer, "cedar", `{"day":1}`)
+    expect unseated.text_at("statement.station") == "cedar"
+  })
+}
+
+fn with_what_ifs(count: Size) -> Text {
+  what_ifs = List.filled(count, Breakdown { equipment: "alder-jet" })
+  json.object().put("day", 1).put("breakdowns", what_ifs).finish()
+}
+
+test "a rehearsal is refused if any part of it is wrong" with scenarios {
+  with_server(() => {
+    game = new_game()
+    for (body, status, code) in [
+      (`{"day":2}`, 409, "too_early"),
+      (`{"day":0}`, 400, "no_such_day"),
+      (`{"day":1,"rivals":{"alder":[]}}`, 400, "wrong_station"),
+      (`{"day":1,"rivals":{"elm":[]}}`, 400, "wrong_station"),
+      (`{"day":1,"rivals":{"birch":[COAL]}}`, 400, "wrong_generator"),
+      (`{"day":1,"offers":[{"generator":"birch-gas","price":0}]}`, 400, "wrong_generator"),
+      (`{"day":1,"offers":[COAL,COAL]}`, 400, "overlap"),
+      (`{"day":1,"breakdowns":[{"equipment":"kingsbury-midvale"}]}`, 400, "no_such_equipment"),
+    ] {
+      refused = game.rehearse(body)
+      expect refused.status() == status and refused.text_at("error") == code
+    }
+
+    for (percent, status) in [(89, 400), (90, 200), (110, 200), (111, 400)] {
+      body = json.object().put("day", 1).put("demand_percent", percent).finish()
+      expect game.rehearse(body).status() == status
+    }
+
+    expect game.rehearse(with_what_ifs(200)).status() == 200
+    expect game.rehearse(with_what_ifs(201)).status() == 400
+
+    expect game.run(1).status() == 200
+    late = game.rehearse(`{"day":1}`)
+    expect late.status() == 409 and late.text_at("error") == "too_late"
+  })
+}
+
 test "a shift may delete its account at once, but a trainer ends their leagues first"
     with scenarios {
   with_server(() => {
@@ -447,12 +587,17 @@ test "an old session needs the password to delete the account" with scenarios {
   })
 }
 
+const full_rehearsal = `{"day":2,"demand_percent":95,"rivals":{"birch":[],"cedar":[]},`
+  + `"offers":[{"generator":"alder-gas","price":50,"from_hour":4,"until_hour":22}],`
+  + `"breakdowns":[{"equipment":"alder-coal"}]}`
+
 // The next two tests find each route by themselves. If they can't make one work, send it here.
 fn set_up_customer(name: Str) -> Customer {
   game = new_game(name)
   expect game.run(1).status() == 200
   expect game.ann.put(game.alder_plan(), coal_plan(2)).status() == 200
   expect game.break_down(3, "alder-coal").status() == 201
+  expect game.rehearse(full_rehearsal).status() == 200
   spare = sign_up("{name}cy")
   expect game.seat("cedar", "{name}cy").status() == 200
   Customer {

@@ -40,20 +40,25 @@ fn submit(
     _ = viewer.seat(station)
     viewer.permit(:operate(station))
     viewer.league.check_is_next(new.day)
-    if find_flaw(station, new.offers) is some(flaw) { fail refusal(flaw) }
+    check_offers("offers", station, new.offers)
 
     state.plans.put((id, station), Private(id, Plan { day: new.day, offers: new.offers }))
     http.json_of(200, PlanView { day: new.day, offers: new.offers })
   })
 }
 
-fn refusal(flaw: Flaw) -> error.Error {
+// `label` is what a refusal calls the list.
+pub fn check_offers(label: Literal, station: Str, offers: [Offer]) {
+  if find_flaw(station, offers) is some(flaw) { fail refusal(label, flaw) }
+}
+
+fn refusal(label: Literal, flaw: Flaw) -> error.Error {
   match flaw {
     :not_own_generator(at) => error.bad_request(
-      "offers[{at}] isn't for one of this station's generators",
+      "{label}[{at}] isn't for one of this station's generators",
       code: "wrong_generator",
     )
     :overlaps_earlier(at) =>
-      error.bad_request("offers[{at}] overlaps another for the same generator", code: "overlap")
+      error.bad_request("{label}[{at}] overlaps another for the same generator", code: "overlap")
   }
 }
