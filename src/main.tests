@@ -4,6 +4,7 @@ import tasks
 import server/access_test { Customer }
 import server/request_search
 import server/scenarios { Reply, TestClient, anonymous, as_user, kill, start, wait }
+import server/scenarios_disk { disk_store_rows }
 import server/two_worlds
 import ./power/day { Breakdown, Offer }
 import ./power/grid { Price }
@@ -513,6 +514,43 @@ test "without offers, a rehearsal has the standing plan, or else the house's" wi
   })
 }
 
+test "a rehearsal ignores rivals' real plans and real breakdowns, even for the trainer"
+    with scenarios {
+  with_server(() => {
+    game = new_game()
+    blind = game.rehearse(`{"day":1,"offers":[COAL]}`)
+    expect blind.status() == 200
+
+    free = ["coal", "gas", "jet"].map(kind => Offer { generator: "birch-{kind}", price: 0 })
+    birch_plan = json.object().put("day", 1).put("offers", free).finish()
+    expect game.ann.put(game.alder_plan(), coal_plan(1)).status() == 200
+    expect game.bo.put("{game.path}/stations/birch/plan", birch_plan).status() == 200
+    broken = game.trainer.post("{game.path}/days/1/breakdowns", `{"equipment":"alder-coal"}`)
+    expect broken.status() == 201
+
+    for client in [game.ann, game.trainer] {
+      expect game.rehearse_as(client, "alder", `{"day":1}`).body == blind.body
+    }
+  })
+}
+
+test "a rehearsal leaves the stored data, and all that the others see, as they were"
+    with scenarios {
+  with_server(() => {
+    game = new_game()
+    expect game.run(1).status() == 200
+    before = (disk_store_rows(), game.seen_by(game.bo), game.seen_by(game.trainer))
+    expect game.rehearse(full_rehearsal).status() == 200
+    expect (disk_store_rows(), game.seen_by(game.bo), game.seen_by(game.trainer)) == before
+  })
+}
+
+fn Game.seen_by(self, client: TestClient) -> List<Text> {
+  pages = ["", "/forecast", "/generators", "/breakdowns", "/stations/alder/plan", "/days/2"]
+  pages.map(page => client.get("{@path}{page}").body)
+    + [@rehearse_as(client, "birch", `{"day":2}`).body]
+}
+
 test "only a station's shift or the trainer rehearses it" with scenarios {
   with_server(() => {
     game = new_game()
@@ -587,9 +625,12 @@ test "an old session needs the password to delete the account" with scenarios {
   })
 }
 
-const full_rehearsal = `{"day":2,"demand_percent":95,"rivals":{"birch":[],"cedar":[]},`
-  + `"offers":[{"generator":"alder-gas","price":50,"from_hour":4,"until_hour":22}],`
-  + `"breakdowns":[{"equipment":"alder-coal"}]}`
+const full_rehearsal = `{"day":2,"demand_percent":95,"rivals":{"cedar":[],"birch":[`
+  + `{"generator":"birch-gas","price":50,"from_hour":4,"until_hour":22},`
+  + `{"generator":"birch-jet","price":90}]},`
+  + `"offers":[{"generator":"alder-gas","price":50,"from_hour":4,"until_hour":22},COAL],`
+  + `"breakdowns":[{"equipment":"alder-coal","from_hour":1,"until_hour":2},`
+  + `{"equipment":"alder-gas"}]}`
 
 // The next two tests find each route by themselves. If they can't make one work, send it here.
 fn set_up_customer(name: Str) -> Customer {

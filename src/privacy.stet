@@ -1,5 +1,5 @@
-// Proves that no GET gives away a rival's plan, or a breakdown that's to come. Nothing calls this
-// code. Add a function here for each new GET route that reads the stored data.
+// Proves that no GET or rehearsal gives away a rival's plan, or a breakdown that's to come. Nothing
+// calls this code. Add a function here for each new GET route that reads the stored data.
 import server/http { SignedIn }
 import server/private_rows { Private }
 import ./breakdown_routes
@@ -8,6 +8,7 @@ import ./day_routes
 import ./league_routes { Wanted }
 import ./plan { Plan }
 import ./plan_routes
+import ./rehearsal_routes { Rehearsal, rehearsal_for }
 import ./state { PendingBreakdown, State }
 
 // Setting a row of league `id`, or removing it.
@@ -39,7 +40,14 @@ fn Secret.is_kept<T: Owned, E: Owned>(
   reply: fn(State) -> T fails E,
 ) -> ProofOnly<Bool> {
   if @is_known_to(state, caller.id) { return proof_only(true) }
+  @plays_no_part(edit state, reply)
+}
 
+fn Secret.plays_no_part<T: Owned, E: Owned>(
+  self,
+  edit state: State,
+  reply: fn(State) -> T fails E,
+) -> ProofOnly<Bool> {
   before = outcome(() => reply(state))
   @apply(edit state)
   after = outcome(() => reply(state))
@@ -142,4 +150,35 @@ pub fn kept_by_statements(
   claim result
 
   secret.is_kept(edit state, caller, it => day_routes.statements_for(it, caller, id, day))
+}
+
+pub fn kept_by_rehearsal(
+  secret: Secret,
+  edit state: State,
+  caller: SignedIn<Text>,
+  id: Str,
+  station: Str,
+  rehearsal: Rehearsal,
+) -> ProofOnly<Bool> fails nothing {
+  claim result
+
+  secret.is_kept(edit state, caller, it => rehearsal_for(it, caller, id, station, rehearsal))
+}
+
+// Even for the trainer, who knows every secret, only the rehearsed station's own plan counts.
+pub fn ignored_by_rehearsal(
+  secret: Secret,
+  edit state: State,
+  caller: SignedIn<Text>,
+  id: Str,
+  station: Str,
+  rehearsal: Rehearsal,
+) -> ProofOnly<Bool> fails nothing {
+  claim result
+
+  if secret.id == id and secret.change is :plan(planned, _) and planned == station {
+    return proof_only(true)
+  }
+
+  secret.plays_no_part(edit state, it => rehearsal_for(it, caller, id, station, rehearsal))
 }
