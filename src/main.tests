@@ -1,13 +1,21 @@
 // These tests run the real server on a simulated network, disk and clock.
 import json
+import random
 import tasks
 import server/access_test { Customer }
 import server/request_search
 import server/scenarios { Reply, TestClient, anonymous, as_user, kill, start, wait }
 import server/scenarios_disk { disk_store_rows }
 import server/two_worlds
-import ./power/day { Breakdown, Offer }
-import ./power/grid { Price }
+import ./league { League, Person }
+import ./power/day { Breakdown, Day, Offer }
+import ./power/grid { Megawatts, Price }
+import ./power/hour { GridState }
+import ./power/map { league_grid }
+import ./power/report { HourReport }
+import ./power/samples { league_days }
+import ./power/totals { Totaled }
+import ./results { run_day }
 
 fn with_server(scenario: fn()) { scenarios.run(main, scenario) }
 
@@ -549,6 +557,93 @@ fn Game.seen_by(self, client: TestClient) -> List<Text> {
   pages = ["", "/forecast", "/generators", "/breakdowns", "/stations/alder/plan", "/days/2"]
   pages.map(page => client.get("{@path}{page}").body)
     + [@rehearse_as(client, "birch", `{"day":2}`).body]
+}
+
+fn offers_of(today: Day, station: Str) -> List<Offer> {
+  today.offers.filter(it => it.generator.starts_with(station))
+}
+
+// Birch's rehearsal, if it guesses all of the day's plans and breakdowns.
+fn right_guess(today: Day, demand_percent: Int) -> Text {
+  rivals =
+    Map.of(league_grid.stations.filter(it => it != "birch"), it => (copy it, offers_of(today, it)))
+
+  json.object()
+    .put("day", today.number)
+    .put("offers", offers_of(today, "birch"))
+    .put("rivals", rivals)
+    .put("breakdowns", today.breakdowns)
+    .put("demand_percent", demand_percent)
+    .finish()
+}
+
+// Checks that they're what the day comes to from `grid_state`, with the demand that the hours show.
+fn check_results(today: Day, edit grid_state: GridState, hours_json: Str, birch_json: Str) {
+  hours = json.decode<List<HourReport>>(hours_json)
+  demand = hours.map(it => it.towns.map(town => Megawatts(town.demand)))
+  due = run_day(league_grid, Day { ..today, demand }, edit grid_state)
+  expect hours == due.hours
+  expect birch_json == json.encode(Totaled(league_grid, due.statements[1]))
+}
+
+fn check_demand(tried: Reply, forecast: Reply, midnight: [Megawatts], percent: Int) {
+  hours = json.decode<List<HourReport>>(tried.json_at("hours"))
+  for i, town in league_grid.towns {
+    var last = Int(midnight[i])
+    for at, mw in json.decode<List<Int>>(forecast.json_at("towns.{town.name}")) {
+      last = max((mw * percent * 2 + 100) / 200, last - last / 5)
+      expect hours[at].towns[i].demand == last
+    }
+  }
+}
+
+// A body can't give the real demand, which is drawn town by town.
+test "rehearsals of drawn days only differ from the real ones by their demand" (seed: u64)
+    with scenarios {
+  set_time_limit(5m)
+  with_server(() => {
+    game = new_game()
+    shifts = [game.ann, game.bo, sign_up("cy"), sign_up("di")]
+    expect game.seat("cedar", "cy").status() == 200 and game.seat("damson", "di").status() == 200
+
+    var grid_state = League("Winter", Person { id: "t", name: "tess" }).grid_state
+    var rng = random.new(seed)
+    for today in league_days(edit rng) {
+      percent = rng.between(90, 110)
+      tried = game.rehearse_as(game.bo, "birch", right_guess(today, percent))
+      check_demand(tried, game.bo.get("{game.path}/forecast"), grid_state.demand, percent)
+      var on_paper = copy grid_state
+      check_results(today, edit on_paper, tried.json_at("hours"), tried.json_at("statement"))
+
+      day_path = "{game.path}/days/{today.number}"
+      for i, station in league_grid.stations {
+        plan = json.object().put("day", today.number).put("offers", offers_of(today, station))
+        expect shifts[i].put("{game.path}/stations/{station}/plan", plan.finish()).status() == 200
+      }
+
+      for it in today.breakdowns {
+        expect game.trainer.post("{day_path}/breakdowns", json.encode(it)).status() == 201
+      }
+
+      expect game.run(today.number).status() == 200
+      real = game.bo.get("{day_path}/statements").json_at("statements.0")
+      check_results(today, edit grid_state, game.bo.get(day_path).json_at("hours"), real)
+    }
+  })
+}
+
+test "a rehearsal that races the real day is of the night before, or is too late" with scenarios {
+  set_time_limit(5m)
+  with_server(() => {
+    game = new_game()
+    alone = game.rehearse(`{"day":1}`)
+    replies = simulate(only: [], () => tasks.map_index(2, i => {
+      if i == 0 { game.run(1) } else { game.rehearse(`{"day":1}`) }
+    }))
+
+    expect replies[0].status() == 200
+    expect replies[1].body == alone.body or replies[1].text_at("error") == "too_late"
+  })
 }
 
 test "only a station's shift or the trainer rehearses it" with scenarios {
