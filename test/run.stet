@@ -1,5 +1,6 @@
-// Plays a whole season on the built server, with the longest plan and the most breakdowns that it
-// allows. Then it kills the server, and checks the rules against what was saved.
+// Plays a whole season on the built server, with the longest plan, the most breakdowns and the
+// largest rehearsal that it allows. Then it kills the server, and checks the rules against what was
+// saved.
 import exec
 import json { Json }
 import settings
@@ -16,14 +17,24 @@ data Generator { name: Text, station: Text, ramp: Int }
 data Grid is Json { lines: List<Named>, generators: List<Generator> }
 data Offer { generator: Text, price: Int, from_hour: Int, until_hour: Int }
 data Plan is Json { day: Int, offers: List<Offer> }
-data Breakdown is Json { equipment: Text, from_hour: Int }
+data Breakdown is Json { equipment: Text, from_hour: Int, until_hour: Int = 24 }
 data Hour { demand: Int, unserved: Int, broken: List<Text> }
 data Report is Json { hours: List<Hour> }
 data Entry { hour: Int, generator: Text, status: Text, output: Int }
-data Statement { earnings: Int, entries: List<Entry> }
+data Totals { earnings: Int }
+data Statement { earnings: Int, entries: List<Entry>, totals: List<Totals> }
 data Statements is Json { statements: List<Statement> }
 data Standing { earnings: Int }
 data League is Json { standings: List<Standing> }
+data Rehearsed is Json { statement: Statement }
+
+data Rehearsal is Json {
+  day: Int,
+  offers: List<Offer>,
+  rivals: Map<Text, List<Offer>>,
+  breakdowns: List<Breakdown>,
+  demand_percent: Int,
+}
 
 // Starts the server, and waits until it says that it's ready.
 fn start() -> exec.Child {
@@ -42,14 +53,10 @@ fn sign_up(name: Str) -> web.Client {
   api
 }
 
-// Seats Ann at alder, where she asks a new price for each generator in each hour.
-fn submit_longest_plan(trainer: web.Client, id: Str, grid: Grid) {
-  ann = sign_up("ann")
-  seat = web.Request { method: "PUT", body: :json(`{"name":"ann"}`) }
-  _ = trainer.request("/leagues/{id}/stations/alder/shift", seat)
-
+// A new price for each of the station's generators in each hour.
+fn most_offers(grid: Grid, station: Str) -> List<Offer> {
   var offers = List<Offer>()
-  for generator in grid.generators.filter(it => it.station == "alder") {
+  for generator in grid.generators.filter(it => it.station == station) {
     for hour in 0..24 {
       offers.push(Offer {
         generator: generator.name,
@@ -60,19 +67,69 @@ fn submit_longest_plan(trainer: web.Client, id: Str, grid: Grid) {
     }
   }
 
-  plan = json.encode(Plan { day: 1, offers })
+  offers
+}
+
+fn submit_longest_plan(trainer: web.Client, id: Str, grid: Grid) {
+  ann = sign_up("ann")
+  seat = web.Request { method: "PUT", body: :json(`{"name":"ann"}`) }
+  _ = trainer.request("/leagues/{id}/stations/alder/shift", seat)
+
+  plan = json.encode(Plan { day: 1, offers: most_offers(grid, "alder") })
   _ = ann.request("/leagues/{id}/stations/alder/plan", web.Request {
     method: "PUT",
     body: :json(plan),
   })
 }
 
+fn Grid.equipment(self) -> List<Text> { @lines.map(it => it.name) + @generators.map(it => it.name) }
+
 // Breaks eight things on each of the first days.
 fn add_most_breakdowns(trainer: web.Client, id: Str, grid: Grid) {
-  names = grid.lines.map(it => it.name) + grid.generators.map(it => it.name)
+  names = grid.equipment()
   for i in 0..max_breakdowns {
     body = json.encode(Breakdown { equipment: names[i % names.size], from_hour: i * 7 % 23 })
     _ = trainer.post_json<Created>("/leagues/{id}/days/{1 + i / 8}/breakdowns", body)
+  }
+}
+
+fn run_largest_rehearsal(trainer: web.Client, id: Str, grid: Grid, day: Int) {
+  names = grid.equipment()
+  body = json.encode(Rehearsal {
+    day,
+    offers: most_offers(grid, "alder"),
+    rivals: Map.of(["birch", "cedar", "damson"], it => (copy it, most_offers(grid, it))),
+    breakdowns: List.filled_by(max_breakdowns, i => {
+      from_hour = i * day % 23
+      Breakdown { equipment: names[i % names.size], from_hour, until_hour: from_hour + 1 }
+    }),
+    demand_percent: 90 + day % 21,
+  })
+
+  tried = trainer.post_json<Rehearsed>("/leagues/{id}/stations/alder/rehearsal", body)
+  check_totals(tried.statement)
+}
+
+fn check_totals(statement: Statement) {
+  if statement.totals.sum(it => it.earnings) != statement.earnings {
+    panic("the totals don't match their statement")
+  }
+}
+
+fn check_season_is_over(trainer: web.Client, id: Str) {
+  for page in ["forecast", "generators"] {
+    check_refused(trainer.send("/leagues/{id}/{page}", web.Request {}), "season_over")
+  }
+
+  for (body, code) in [(`{"day":365}`, "too_late"), (`{"day":366}`, "no_such_day")] {
+    request = web.Request { method: "POST", body: :json(body) }
+    check_refused(trainer.send("/leagues/{id}/stations/alder/rehearsal", request), code)
+  }
+}
+
+fn check_refused(sent: web.SendResult, code: Str) {
+  if not (sent is :response(reply) and reply.body.contains(code)) {
+    panic("a request wasn't refused as it should be")
   }
 }
 
@@ -83,6 +140,7 @@ fn audit_season(trainer: web.Client, id: Str, grid: Grid) {
     statements = trainer.get_json<Statements>("/leagues/{id}/days/{day}/statements").statements
     entries = statements.flat_map(it => it.entries)
     earned += statements.sum(it => it.earnings)
+    for statement in statements { check_totals(statement) }
     for at, hour in hours {
       generated = entries.filter(it => it.hour == at).sum(it => it.output)
       if generated + hour.unserved != hour.demand { panic("an hour doesn't balance") }
@@ -114,11 +172,15 @@ fn main() {
   submit_longest_plan(trainer, id, grid)
   add_most_breakdowns(trainer, id, grid)
 
-  for day in 1..=season_days { _ = trainer.post("/leagues/{id}/days/{day}/run", :empty) }
+  for day in 1..=season_days {
+    run_largest_rehearsal(trainer, id, grid, day)
+    _ = trainer.post("/leagues/{id}/days/{day}/run", :empty)
+  }
 
   _ = exec.stop(server, :kill, 0s)
   server = start()
   audit_season(trainer, id, grid)
+  check_season_is_over(trainer, id)
   _ = trainer.request("/leagues/{id}", web.Request { method: "DELETE" })
 
   // On Windows, :term is a kill.
