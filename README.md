@@ -131,6 +131,16 @@ day that runs to its end. That a day always does is only tested.
   are exactly as NOTES.md says, and its station is paid the sum.
 - The real demand is within about 10% of the forecast for the outlook that the league had before the
   day, unless it's higher because it can't fall faster.
+- Running the day on paper beforehand (`rehearse_day`), with the same plans, the same breakdowns in
+  the same order, and the real demand, gives exactly the same reports and statements.
+
+**Proved of totals, a rehearsal's demand and tonight's generators** (in src/power/)
+- A statement has totals for each of its station's generators, in the grid's order. They're the
+  exact sums of that generator's entries, with just the reasons that occurred. `starts` counts the
+  entries that were charged more than an hour's heating. That those are its starts is only tested.
+- A rehearsal's demand is the given share of the forecast, with halves rounded up, and is held up
+  just as far as it takes to fall by no more than a fifth.
+- `hours_to_warm` is what's left of a generator's warm-up, and is 0 just if an offer would run it.
 
 **Proved of each part of the grid** (`Area.balance` in src/power/balance.stet)
 - A generator only trips if it can't stop within the hour, and the solver finds no dispatch that
@@ -155,6 +165,9 @@ day that runs to its end. That a day always does is only tested.
   breakdown to come does. That leaves out timing, the replies to writes, and another league's list
   of breakdowns. It trusts each handler to pass its real caller. Once a day has been run on a plan,
   its results can show a price, which is then no secret.
+- A rehearsal's reply or refusal doesn't change when any other station's plan does, or a breakdown
+  to come, even for the trainer. A rival who asks to rehearse a station learns nothing of its plan.
+  That too leaves out timing. The compiler checks that the route saves nothing.
 
 **Checked at run time**
 - The limits of lines hold because every dispatch is checked in exact arithmetic before it's used.
@@ -173,6 +186,9 @@ day that runs to its end. That a day always does is only tested.
   rounded, so it can cut a megawatt or so more than the best whole numbers would.
 - The routes show the forecast that a day is then run on, run it with the standing plans and that
   day's breakdowns, and save and show what came of it.
+- A rehearsal is given the right plans, what-ifs, forecast and last hour's demand, shows the right
+  statement, refuses what it should, and leaves all that the others see as it was.
+- The routes show the totals, and the generators as the last day left them.
 - A rival learns no secret from the reply to a write, and leagues are kept apart.
 - Days and earnings survive crashes, retries and races.
 
