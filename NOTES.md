@@ -69,3 +69,4 @@
 - A trainer has to delete their leagues before their account.
 - A rehearsal with more than 200 what-ifs is 400. Real breakdowns don't count toward that.
 - Once the season is over, a rehearsal is refused as a plan is, with `too_late` or `no_such_day`.
+- A request's body is at most 64 KiB, or 128 KiB for a rehearsal.

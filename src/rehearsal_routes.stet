@@ -17,8 +17,11 @@ import ./results { rehearse_day }
 import ./state { State, database }
 
 pub fn add_routes(edit router: http.Router<Text>) {
-  // It's only a POST for the sake of its body. As a `read`, it can't save anything.
-  router.read("POST /leagues/:id/stations/:station/rehearsal", rehearse)
+  // Four full plans and 200 what-ifs can pass the server's usual limit, if they're indented.
+  router.with(http.Options { max_body: 131_072 }, group => {
+    // It's only a POST for the sake of its body. As a `read`, it can't save anything.
+    group.read("POST /leagues/:id/stations/:station/rehearsal", rehearse)
+  })
 }
 
 pub type WhatIfs = List<Breakdown> where it.size <= 200, "must have at most 200 breakdowns"

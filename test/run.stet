@@ -106,7 +106,8 @@ fn run_largest_rehearsal(trainer: web.Client, id: Str, grid: Grid, day: Int) {
     demand_percent: 90 + day % 21,
   })
 
-  tried = trainer.post_json<Rehearsed>("/leagues/{id}/stations/alder/rehearsal", body)
+  padded = body.pad_end(72_000)  // Indenting it by four would make it about this long.
+  tried = trainer.post_json<Rehearsed>("/leagues/{id}/stations/alder/rehearsal", padded)
   check_totals(tried.statement)
 }
 
