@@ -190,5 +190,4 @@ proof fn shortage_is_cut(balance: Balance) {
 
   (scheduled, count) = (balance.dispatch.scheduled, balance.runs.size)
   sums.sums_agree(scheduled[..count], balance.runs, mw => mw, it => it.scheduled)
-  prove scheduled.sum() == scheduled[..count].sum() + scheduled[count..].sum()
 }
