@@ -4,8 +4,7 @@ import random
 import tasks
 import server/access_test { Customer }
 import server/request_search
-import server/scenarios { Reply, TestClient, anonymous, as_user, kill, start, wait }
-import server/scenarios_disk { disk_store_rows }
+import server/scenarios { Reply, TestClient, anonymous, as_user, kill, set_disk_fault, start, wait }
 import server/two_worlds
 import ./league { League, Person }
 import ./power/day { Breakdown, Day, Offer }
@@ -542,14 +541,16 @@ test "a rehearsal ignores rivals' real plans and real breakdowns, even for the t
   })
 }
 
-test "a rehearsal leaves the stored data, and all that the others see, as they were"
-    with scenarios {
+test "a rehearsal needs no room on the disk, and changes nothing that others see" with scenarios {
   with_server(() => {
     game = new_game()
     expect game.run(1).status() == 200
-    before = (disk_store_rows(), game.seen_by(game.bo), game.seen_by(game.trainer))
+    before = (game.seen_by(game.bo), game.seen_by(game.trainer))
+
+    set_disk_fault(:full)
     expect game.rehearse(full_rehearsal).status() == 200
-    expect (disk_store_rows(), game.seen_by(game.bo), game.seen_by(game.trainer)) == before
+    expect (game.seen_by(game.bo), game.seen_by(game.trainer)) == before
+    expect game.ann.put(game.alder_plan(), coal_plan(2)).status() == 507
   })
 }
 
