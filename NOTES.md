@@ -1,11 +1,10 @@
 # Notes
 
 ## Open questions about the spec
-- **Is a generator `warm` if its last hour of heating ended at midnight?** It's shown as `warm`,
-  since the next day finds it ready to sell. Its last entry in the statement still says `warming`.
-- **Does the order of breakdowns count, for a rehearsal to be faithful?** It does. A real day lists
-  what's `broken`, and tries repaired lines, in the order that the trainer added them. A rehearsal
-  goes by the order of its what-ifs. Using the grid's order in both would change real days' answers.
+- **Can the trainer change the next day's outlook?** No. It's a day to come, but the shifts can
+  already see its forecast, and rule 8 holds the day to that. So choosing another outlook for it, or
+  withdrawing its choice, is 409 `too_late`, and day 1 is always mild. Choosing the outlook that it
+  already has is accepted and listed, and withdrawing when it has no choice is 404.
 
 ## Rules that must always hold
 1. Each hour, the whole megawatts generated plus the demand left unserved equal the demand exactly.
@@ -20,11 +19,16 @@
    secret.
 8. A day is run on the outlook that its forecast showed.
 9. A rehearsal is faithful. Given the plans, breakdowns and demand that the real day turns out to
-   have, it gives exactly that day's report and my statement.
+   have, with its what-ifs in the order of the real breakdowns, it gives exactly that day's report
+   and my statement.
 10. A rehearsal changes nothing, and nobody else in the league can tell that I ran one.
 11. A rehearsal gives nothing away. Its reply or refusal is the same whatever the other stations
     have submitted, and whatever breakdowns are to come, even for the trainer.
 12. A statement's totals agree exactly with its entries, whenever its day was run.
+13. Once the trainer's choice of outlook is accepted, that day has that outlook, unless they replace
+    or withdraw it.
+14. Until a day is the next to be run, no shift can tell what outlook the trainer chose for it, or
+    whether they chose at all.
 
 ## Other rules
 - A generator is paid its own price, and not one price for the whole market.
@@ -41,7 +45,7 @@
 - A station with no plan follows the house's: everything warm all day, at its fuel cost plus 20.
 - Earnings and past statements belong to the station, so a new shift inherits them.
 - A league's first day is mild, and follows a day that the house ran, so every generator is warm.
-  Later outlooks are drawn at random.
+  Later outlooks are drawn at random, unless the trainer chose them.
 - The real demand is drawn as the day is run, and is within about 10% of the forecast.
 - Equal prices are taken in the order of the grid's generators on odd days, and in reverse on even.
 - Output that's only taken because a generator can't fall faster is paid no more than the dearest
@@ -60,6 +64,10 @@
   as any one more fits. The rest trip.
 - A generator that broke or tripped is cold. If its plan still offers it, it pays for another start
   and warms up again.
+- A generator whose warm-up ends at midnight is shown as `warm`, though its last entry in the
+  statement says `warming`.
+- A day lists what's `broken`, and tries repaired lines, in the order that the trainer added them. A
+  rehearsal goes by the order of its what-ifs.
 - A repaired line stays `out` for as long as switching it back in would trip a generator.
 - A line that only fills up as output is shifted is `normal`, though an `overload` may name it.
 - A cut names the full lines that force it, and not those that only hold cheap power back. If either
