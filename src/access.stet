@@ -5,6 +5,7 @@ import server/private_rows { Private, Reader }
 import server/saved_state { Tx }
 import ./league { League, Role, Seat }
 import ./plan { Plan }
+import ./power/demand { Outlook }
 import ./power/report { HourReport }
 import ./power/statement { Statement }
 import ./results { Results }
@@ -66,6 +67,14 @@ pub fn Viewer.breakdowns(self, state: State) -> List<(Text, PendingBreakdown)> {
   @permit(:train)
   rows = state.breakdowns.all().under(@reader.owner).to_list()
   rows.map((((_, id), stored)) => (id, @open(stored)))
+}
+
+// Returns none if the day is left to chance.
+pub fn Viewer.chosen_outlook(self, state: State, day: Int) -> Outlook? {
+  claim succeeds == (@role is :trainer)
+
+  @permit(:train)
+  @open(try state.outlooks.get((@reader.owner, day)))
 }
 
 pub fn Viewer.hours(self, state: State, day: Int) -> List<HourReport> { @results(state, day).hours }

@@ -38,7 +38,9 @@ fn run(caller: SignedIn<Text>, request: Request, id: Str, day: Int) -> Response 
       state.breakdowns.remove((id, breakdown_id))
     }
 
-    results = play_day(edit league, offers, breakdowns, edit rng)
+    state.outlooks.remove((id, day))
+    next_outlook = viewer.chosen_outlook(state, day + 1)
+    results = play_day(edit league, offers, breakdowns, edit rng, next_outlook)
     summary = Summary {
       day,
       demand: results.hours.sum(it => it.demand),

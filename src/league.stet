@@ -86,6 +86,14 @@ pub fn League.check_is_ahead(self, day: Int) {
   }
 }
 
+// The shifts are already planning from the next day's forecast, so that day can't be given another
+// outlook, or be left to chance by a `choice` of none.
+pub fn League.check_keeps_forecast(self, day: Int, choice: Outlook?) {
+  if day == @next_day and choice != @outlook {
+    fail error.conflict("day {day}'s forecast is already out", code: "too_late")
+  }
+}
+
 pub fn League.earnings(self) -> List<Int> { @seats.map(seat => seat.earnings) }
 
 pub fn League.set_shift(edit self, station: Str, shift: Person?) {

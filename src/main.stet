@@ -17,6 +17,7 @@ import ./breakdown_routes
 import ./briefing_routes
 import ./day_routes
 import ./league_routes
+import ./outlook_routes
 import ./plan_routes
 import ./privacy
 import ./rehearsal_routes
@@ -42,6 +43,7 @@ fn add_play_routes(edit router: http.Router<Text>) {
   league_routes.add_routes(edit router)
   plan_routes.add_routes(edit router)
   breakdown_routes.add_routes(edit router)
+  outlook_routes.add_routes(edit router)
   day_routes.add_routes(edit router)
   router.health("/healthz", () => true)
 }

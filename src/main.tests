@@ -432,6 +432,73 @@ test "a breakdown needs the trainer, real equipment and a day that's to come" wi
   })
 }
 
+fn Game.outlook_path(self, day: Int) -> Text { "{@path}/days/{day}/outlook" }
+
+fn Game.choose(self, day: Int, outlook: Str) -> Reply {
+  @trainer.put(@outlook_path(day), json.object().put("outlook", outlook).finish())
+}
+
+fn Game.forecast(self) -> Reply { @ann.get("{@path}/forecast") }
+
+fn refusal(reply: Reply) -> (Int, Text) { (reply.status(), reply.text_at("error")) }
+
+test "a chosen outlook is in its day's forecast, rehearsals and real demand" with scenarios {
+  with_server(() => {
+    game = new_game()
+    first = game.forecast()
+    expect first.int_at("day") == 1 and first.text_at("outlook") == "mild"
+    chosen = game.choose(2, "cold")
+    expect chosen.status() == 200 and chosen.body == `{"day":2,"outlook":"cold"}`
+    expect game.forecast().body == first.body
+
+    expect game.run(1).status() == 200
+    second = game.forecast()
+    expect second.int_at("day") == 2 and second.text_at("outlook") == "cold"
+    expect second.int_at("total.0") == 558 and second.int_at("total.18") == 1177
+    expect game.rehearse(`{"day":2}`).int_at("hours.18.demand") == 1177
+
+    expect game.run(2).status() == 200
+    expect 1059 <= game.ann.get("{game.path}/days/2").int_at("hours.18.demand") <= 1295
+  })
+}
+
+test "a choice needs a real outlook, and a day of the season that's to come" with scenarios {
+  with_server(() => {
+    game = new_game()
+    expect game.choose(3, "stormy").status() == 400
+    expect game.trainer.put(game.outlook_path(3), `{}`).status() == 400
+    for day in [-1, 0, 366, Int.max_value()] {
+      expect refusal(game.choose(day, "cold")) == (400, "no_such_day")
+    }
+
+    expect game.run(1).status() == 200 and game.run(2).status() == 200
+    for day in [1, 2] {
+      expect refusal(game.choose(day, "cold")) == (409, "too_late")
+    }
+  })
+}
+
+test "once a day's forecast is out, it's too late to change its outlook" with scenarios {
+  with_server(() => {
+    game = new_game()
+    expect game.choose(3, "hot").status() == 200
+
+    // The first day's outlook is fixed, the second's is drawn, and the third's was chosen.
+    for day in 1..=3 {
+      shown = game.forecast()
+      for outlook in ["mild", "cold", "hot", "holiday"] {
+        if outlook == shown.text_at("outlook") {
+          expect game.choose(day, outlook).status() == 200
+        } else {
+          expect refusal(game.choose(day, outlook)) == (409, "too_late")
+        }
+      }
+
+      expect game.forecast().body == shown.body and game.run(day).status() == 200
+    }
+  })
+}
+
 // COAL in the body stands for an offer of alder's coal at 30.
 fn Game.rehearse_as(self, client: TestClient, station: Str, body: Str) -> Reply {
   coal = `{"generator":"alder-coal","price":30}`
@@ -734,6 +801,7 @@ fn set_up_customer(name: Str) -> Customer {
   expect game.run(1).status() == 200
   expect game.ann.put(game.alder_plan(), coal_plan(2)).status() == 200
   expect game.break_down(3, "alder-coal").status() == 201
+  expect game.choose(3, "cold").status() == 200
   expect game.rehearse(full_rehearsal).status() == 200
   spare = sign_up("{name}cy")
   expect game.seat("cedar", "{name}cy").status() == 200

@@ -5,7 +5,7 @@ import random { Rng }
 import ./league { League }
 import ./power/balance { Run }
 import ./power/day { Breakdown, Day, Offer }
-import ./power/demand { DayDemand }
+import ./power/demand { DayDemand, Outlook }
 import ./power/grid { Generator, Grid, hours_per_day }
 import ./power/hour { GridState, Hour }
 import ./power/machine { Machine, limits_allow }
@@ -111,12 +111,14 @@ pub spec fn Results.has_demand(self, actual: DayDemand) -> Bool {
   }
 }
 
-// The real demand is only drawn now, so nobody could have known it when they planned.
+// The real demand is only drawn now, so nobody could have known it when they planned. So is the
+// outlook of the day after, unless `next_outlook` gives it.
 pub fn play_day(
   edit league: League,
   offers: [Offer],
   breakdowns: [Breakdown],
   edit rng: Rng,
+  next_outlook: Outlook? = none,
 ) -> Results {
   require league.seats.map(seat => seat.station) == league_grid.stations
 
@@ -148,6 +150,7 @@ pub fn play_day(
   }
 
   claim league.next_day == (old league).next_day + 1 and league.trainer == (old league).trainer
+  claim if next_outlook is some(chosen) { league.outlook == chosen }
 
   expected = demand.forecast(league_grid, league.outlook)
   actual = demand.draw_actual(expected, league.grid_state.demand, edit rng)
@@ -156,7 +159,7 @@ pub fn play_day(
 
   for i, statement in results.statements { league.seats[i].earnings += statement.earnings }
   league.next_day += 1
-  league.outlook = demand.draw_outlook(edit rng)
+  league.outlook = next_outlook else demand.draw_outlook(edit rng)
   results
 }
 

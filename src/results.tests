@@ -1,6 +1,5 @@
 import ./league { Person }
 import ./plan { house_offers }
-import ./power/demand { Outlook }
 import ./power/grid { Megawatts }
 import ./power/samples { league_days }
 
@@ -47,6 +46,15 @@ test "each day is run on the outlook that the league had before it" (seed: u64, 
       expect (town.demand - mw).abs() * 10 <= mw + 5
     }
   }
+}
+
+test "choosing the next outlook changes nothing else about a day" (seed: u64, chosen: Outlook) {
+  var drawn = League("Winter", Person { id: "t", name: "tess" }), rng = random.new(seed)
+  var steered = copy drawn, same_rng = random.new(seed)
+  offers = league_grid.stations.flat_map(station => house_offers(station))
+  results = play_day(edit drawn, offers, [], edit rng)
+  expect play_day(edit steered, offers, [], edit same_rng, chosen) == results
+  expect steered == League { ..drawn, outlook: chosen }
 }
 
 test "a season has plenty of every outlook" {

@@ -5,6 +5,7 @@ import server/store
 import ./league { League, Person, Role }
 import ./plan { Plan }
 import ./power/day { Breakdown }
+import ./power/demand { Outlook }
 import ./results { Results }
 
 const max_leagues_per_trainer = 20
@@ -28,6 +29,7 @@ pub type State {
   // and the rules can look inside them.
   pub plans: store.Table<(Text, Text), Private<Plan>> = store.Table(),  // by station
   pub breakdowns: store.Table<(Text, Text), Private<PendingBreakdown>> = store.Table(),  // by id
+  pub outlooks: store.Table<(Text, Int), Private<Outlook>> = store.Table(),  // by day to come
   pub results: store.Table<(Text, Int), Private<Results>, store.OnDisk> = store.Table(),  // by day
 }
 
@@ -43,10 +45,11 @@ pub fn State.set_shift(edit self, id: Str, station: Str, shift: Person?) {
 
 pub fn State.remove_league(edit self, id: Str) {
   // A new table won't compile until it's listed here.
-  State { leagues: _, plans: _, breakdowns: _, results: _ } = self
+  State { leagues: _, plans: _, breakdowns: _, outlooks: _, results: _ } = self
   @leagues.remove(id)
   _ = @plans.remove_range(:under(id))
   _ = @breakdowns.remove_range(:under(id))
+  _ = @outlooks.remove_range(:under(id))
   _ = @results.remove_range(:under(id))
 }
 
@@ -66,7 +69,7 @@ pub State is saved_state.Stored {
 
   fn rules(before: State, after: State, edit tx: Tx) {
     // A new table won't compile until it's listed here.
-    State { leagues, plans, breakdowns, results } = after
+    State { leagues, plans, breakdowns, outlooks, results } = after
 
     by_trainer =
       leagues.all_changes(before.leagues, (_, was, now) => may_change(tx.user_id, was, now))
@@ -104,6 +107,13 @@ pub State is saved_state.Stored {
       few_breakdowns,
       message: "This league has too many breakdowns to come.",
     )
+
+    own_outlooks = outlooks.all_changes(before.outlooks, ((id, _), _, _) => {
+      before.role(id, tx.user_id) == :trainer
+    })
+
+    kept_own_outlooks = tx.keeps_rule("only its trainer chooses a league's outlooks", own_outlooks)
+    proved require kept_own_outlooks
 
     are_final = results.all_changes(before.results, ((id, day), was, now) => {
       if now is none { return not leagues.has(id) }

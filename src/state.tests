@@ -71,6 +71,16 @@ test "only its trainer adds breakdowns to a league, and at most 200" {
   expect not is_allowed("ann", state => add_breakdowns(edit state, 1))
 }
 
+fn choose(edit state: State, day: Int, outlook: Outlook) {
+  state.outlooks.put(("0", day), Private("0", outlook))
+}
+
+test "only its trainer chooses a league's outlooks" {
+  for name in ["tess", "ann", "cy"] {
+    expect is_allowed(name, state => choose(edit state, 2, :cold)) == (name == "tess")
+  }
+}
+
 // Runs league "0"'s first day, and pays alder `bonus` more than its statement says.
 fn run_day(edit state: State, bonus: Int = 0) {
   var league = state.leagues.get("0") else panic("it's in the sample"), rng = random.new(1)
@@ -114,8 +124,10 @@ test "a removed league leaves nothing behind" {
   run_day(edit state)
   add_breakdowns(edit state, 1)
   state.plans.put(("0", "alder"), Private("0", Plan { day: 1, offers: [] }))
+  choose(edit state, 3, :cold)
   state.remove_league("0")
   expect state.plans.size() + state.breakdowns.size() + state.results.size() == 0
+  expect state.outlooks.size() == 0
 }
 
 test "a removed member's leagues are deleted, and their stations go back to the house" {
