@@ -69,6 +69,15 @@ pub fn Viewer.breakdowns(self, state: State) -> List<(Text, PendingBreakdown)> {
   rows.map((((_, id), stored)) => (id, @open(stored)))
 }
 
+// The choices for days that haven't been run, in order of day.
+pub fn Viewer.chosen_outlooks(self, state: State) -> List<(Int, Outlook)> {
+  claim succeeds == (@role is :trainer)
+
+  @permit(:train)
+  rows = state.outlooks.all().under(@reader.owner).to_list()
+  rows.map((((_, day), stored)) => (day, @open(stored)))
+}
+
 // Returns none if the day is left to chance.
 pub fn Viewer.chosen_outlook(self, state: State, day: Int) -> Outlook? {
   claim succeeds == (@role is :trainer)
