@@ -387,6 +387,7 @@ test "whatever fails, a day that's retried is paid once" with scenarios {
   set_time_limit(5m)
   with_server(() => {
     game = new_game()
+    expect game.choose(2, "cold").status() == 200
     reply = simulate(() => game.run(1))
     was_saved = game.alder_statement(1).status() == 200
     if reply.end is :status(200) {
@@ -396,6 +397,7 @@ test "whatever fails, a day that's retried is paid once" with scenarios {
     expect game.run(1).status() == if was_saved { 409 } else { 200 }
     expect game.ann.get(game.path).int_at("next_day") == 2
     expect game.alder_total() == game.alder_statement(1).int_at("statements.0.earnings")
+    expect game.forecast().text_at("outlook") == "cold" and game.choices() == [(2, "cold")]
   })
 }
 
@@ -588,6 +590,35 @@ test "once a day's forecast is out, it's too late to change its outlook" with sc
       expect refusal(game.withdraw(day)) == (409, "too_late")
       expect game.choices()[0] == (day, outlook)
       expect game.forecast().body == shown.body and game.run(day).status() == 200
+    }
+  })
+}
+
+test "a change of outlook that races the day before it either counts, or is too late"
+    with scenarios {
+  set_time_limit(5m)
+  withdraws = each(false, true)
+  with_server(() => {
+    game = new_game()
+    expect game.choose(2, "cold").status() == 200
+    replies = simulate(only: [], () => tasks.map_index(2, i => {
+      if i == 0 {
+        game.run(1)
+      } else if withdraws {
+        game.withdraw(2)
+      } else {
+        game.choose(2, "hot")
+      }
+    }))
+
+    expect replies[0].status() == 200
+    outlook = game.forecast().text_at("outlook")
+    if replies[1].status() == 409 {
+      expect outlook == "cold" and game.choices() == [(2, "cold")]
+    } else if withdraws {
+      expect replies[1].status() == 204 and game.choices() == []
+    } else {
+      expect replies[1].status() == 200 and outlook == "hot" and game.choices() == [(2, "hot")]
     }
   })
 }

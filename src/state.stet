@@ -115,6 +115,26 @@ pub State is saved_state.Stored {
     kept_own_outlooks = tx.keeps_rule("only its trainer chooses a league's outlooks", own_outlooks)
     proved require kept_own_outlooks
 
+    // A run leaves later days' choices alone, and the next day's can only agree with its forecast.
+    chosen_in_time = outlooks.all_changes(before.outlooks, ((id, day), _, now) => {
+      league = leagues.get(id) else return now is none
+      if day < league.next_day { return now is none }
+      before.leagues.get(id)?.next_day == league.next_day
+        and (day > league.next_day or now?.read(private_rows.read_as(id)) == league.outlook)
+    })
+
+    has_choice = leagues.all_changes(before.leagues, (id, old_row, new_row) => {
+      (some(was), some(now)) = (old_row, new_row) else return true
+      if now.next_day == was.next_day { return true }
+
+      chosen = outlooks.get((id, now.next_day)) else return true
+      chosen.read(private_rows.read_as(id)) == now.outlook
+    })
+
+    kept_choices =
+      tx.keeps_rule("a day has the outlook that was chosen for it", chosen_in_time and has_choice)
+    proved require kept_choices
+
     are_final = results.all_changes(before.results, ((id, day), was, now) => {
       if now is none { return not leagues.has(id) }
       was is none

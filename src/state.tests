@@ -107,6 +107,40 @@ test "a league's generators and its outlook only change as a day is run" {
   )
 }
 
+test "a choice can't be for a day that's been run, or differ from the next day's forecast" {
+  expect is_allowed("tess", state => choose(edit state, 1, :mild))
+  expect not is_allowed("tess", state => choose(edit state, 1, :cold))
+
+  var chosen = sample()
+  for day in [1, 2] { choose(edit chosen, day, :mild) }
+  expect not is_allowed_from(chosen, "tess", state => state.outlooks.remove(("0", 1)))
+  expect is_allowed_from(chosen, "tess", state => state.outlooks.remove(("0", 2)))
+  expect is_allowed_from(chosen, "tess", state => state.remove_league("0"))
+
+  var played = sample()
+  run_day(edit played)
+  expect not is_allowed_from(played, "tess", state => choose(edit state, 1, :mild))
+}
+
+// Runs league "0"'s first day, and gives its second that outlook.
+fn run_into(edit state: State, outlook: Outlook) {
+  run_day(edit state)
+  _ = state.leagues.update("0", it => it.outlook = outlook)
+}
+
+test "a run gives the day after its chosen outlook, and drops no choice that's still to come" {
+  var chosen = sample()
+  for day in [2, 3] { choose(edit chosen, day, :cold) }
+  expect is_allowed_from(chosen, "tess", state => run_into(edit state, :cold))
+  expect not is_allowed_from(chosen, "tess", state => run_into(edit state, :hot))
+  for day in [2, 3] {
+    expect not is_allowed_from(chosen, "tess", state => {
+      run_into(edit state, :cold)
+      state.outlooks.remove(("0", day))
+    })
+  }
+}
+
 test "a day's results are saved as it's run, and never change" {
   var played = sample()
   run_day(edit played)
