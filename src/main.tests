@@ -221,6 +221,17 @@ test "a rival can't tell what Ann is charging, or what's going to break" with sc
   })
 }
 
+test "a shift can't tell whether a later day's outlook was chosen" with scenarios {
+  set_time_limit(5m)
+  two_worlds.run(without_briefing, worlds => {
+    game = new_game()
+    outsiders = [game.ann, anonymous()]
+    _ = worlds.secretly(owner: game.trainer, outsiders, () => game.choose(2, "cold"))
+    _ = game.ann.put(game.outlook_path(2), `{"outlook":"cold"}`)
+    _ = game.ann.delete(game.outlook_path(2))
+  })
+}
+
 test "the forecast gives no secret away" with scenarios { check_keeps_secrets("forecast") }
 test "the generators give no secret away" with scenarios { check_keeps_secrets("generators") }
 
@@ -230,6 +241,7 @@ fn check_keeps_secrets(page: Str) {
     before = game.bo.get("{game.path}/{page}").body
     expect game.ann.put(game.alder_plan(), coal_plan(1)).status() == 200
     expect game.break_down(1, "birch-coal").status() == 201
+    expect game.choose(2, "cold").status() == 200
     expect game.bo.get("{game.path}/{page}").body == before
   })
 }
@@ -620,6 +632,45 @@ test "a change of outlook that races the day before it either counts, or is too 
     } else {
       expect replies[1].status() == 200 and outlook == "hot" and game.choices() == [(2, "hot")]
     }
+  })
+}
+
+// Gives the same seed to each day that's run in the same hour, so that two leagues can be twins.
+type HourlyLuck {}
+
+HourlyLuck is Random {
+  fn below(self, n: Int) -> Int {
+    if n <= 0 { 0 } else { Clock.now().seconds() / 3600 % n }
+  }
+
+  fn bytes(self, n: Int) -> List<u8> { Random.bytes(n) }
+}
+
+fn with_hourly_luck(scenario: fn()) {
+  scenarios.run(() => {
+    with Random = HourlyLuck {} { main() }
+  }, scenario)
+}
+
+// Runs the day, and returns all that Ann is then told of it and of the next.
+fn Game.run_and_read(self, day: Int) -> List<Text> {
+  expect @run(day).status() == 200
+  pages = ["forecast", "generators", "outlooks", "days/{day}", "days/{day}/statements"]
+  pages.map(page => @ann.get("{@path}/{page}").body)
+    + [@rehearse(json.object().put("day", day + 1).finish()).body]
+}
+
+test "until a chosen day is next, the days go just as they would have" with scenarios {
+  with_hourly_luck(() => {
+    (game, twin) = (new_game("a"), new_game("b"))
+    for day in 6..=8 { expect game.choose(day, "cold").status() == 200 }
+    for day in 1..=4 {
+      expect game.run_and_read(day) == twin.run_and_read(day)
+      wait(1h)
+    }
+
+    expect twin.choose(6, "hot").status() == 200
+    expect game.run_and_read(5) != twin.run_and_read(5)
   })
 }
 

@@ -1,19 +1,26 @@
-// Proves that no GET or rehearsal gives away a rival's plan, or a breakdown that's to come. Nothing
-// calls this code. Add a function here for each new GET route that reads the stored data.
+// Proves that no GET or rehearsal gives away a rival's plan, a breakdown that's to come, or a
+// choice of outlook. Nothing calls this code. Add a function here for each new GET route that reads
+// the stored data.
 import server/http { SignedIn }
 import server/private_rows { Private }
 import ./breakdown_routes
 import ./briefing_routes
 import ./day_routes
 import ./league_routes { Wanted }
+import ./outlook_routes
 import ./plan { Plan }
 import ./plan_routes
+import ./power/demand { Outlook }
 import ./rehearsal_routes { Rehearsal, rehearsal_for }
 import ./state { PendingBreakdown, State }
 
 // Setting a row of league `id`, or removing it.
 pub data Secret { id: Text, change: Change }
-pub type Change = plan(station: Text, row: Plan?) | breakdown(key: Text, row: PendingBreakdown?)
+
+pub type Change =
+  | plan(station: Text, row: Plan?)
+  | breakdown(key: Text, row: PendingBreakdown?)
+  | outlook(day: Int, row: Outlook?)
 
 // This doesn't ask access.stet, or a mistake there would change the rule along with the code.
 fn Secret.is_known_to(self, state: State, member_id: Str) -> Bool {
@@ -29,6 +36,8 @@ fn Secret.apply(self, edit state: State) {
     :plan(station, none) => state.plans.remove((@id, station))
     :breakdown(key, some(row)) => state.breakdowns.put((@id, key), Private(@id, row))
     :breakdown(key, none) => state.breakdowns.remove((@id, key))
+    :outlook(day, some(row)) => state.outlooks.put((@id, day), Private(@id, row))
+    :outlook(day, none) => state.outlooks.remove((@id, day))
   }
 }
 
@@ -126,6 +135,17 @@ pub fn kept_by_breakdowns(
   claim result
 
   secret.is_kept(edit state, caller, it => breakdown_routes.breakdowns_for(it, caller, secret.id))
+}
+
+// This too only covers the secret's own league.
+pub fn kept_by_outlooks(
+  secret: Secret,
+  edit state: State,
+  caller: SignedIn<Text>,
+) -> ProofOnly<Bool> fails nothing {
+  claim result
+
+  secret.is_kept(edit state, caller, it => outlook_routes.outlooks_for(it, caller, secret.id))
 }
 
 pub fn kept_by_report(
