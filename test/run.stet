@@ -1,6 +1,6 @@
-// Plays a whole season on the built server, with the longest plan, the most breakdowns and the
-// largest rehearsal that it allows. Then it kills the server, and checks the rules against what was
-// saved.
+// Plays a whole season on the built server, with the longest plan, the most breakdowns and chosen
+// outlooks, and the largest rehearsal that it allows. Then it kills the server, and checks the
+// rules against what was saved.
 import exec
 import json { Json }
 import settings
@@ -18,6 +18,8 @@ data Grid is Json { lines: List<Named>, generators: List<Generator> }
 data Offer { generator: Text, price: Int, from_hour: Int, until_hour: Int }
 data Plan is Json { day: Int, offers: List<Offer> }
 data Breakdown is Json { equipment: Text, from_hour: Int, until_hour: Int = 24 }
+data Outlook is Json { day: Int, outlook: Text }
+data Outlooks is Json { outlooks: List<Outlook> }
 data Hour { demand: Int, unserved: Int, broken: List<Text> }
 data Report is Json { hours: List<Hour> }
 data Entry { hour: Int, generator: Text, status: Text, output: Int }
@@ -93,6 +95,31 @@ fn add_most_breakdowns(trainer: web.Client, id: Str, grid: Grid) {
   }
 }
 
+// Chooses an outlook for every day, at random but for the first, whose forecast is already out.
+fn choose_every_outlook(trainer: web.Client, id: Str) -> List<Outlook> {
+  var chosen = List<Outlook>()
+  for day in 1..=season_days {
+    outlook = if day == 1 { "mild" } else { ["mild", "cold", "hot", "holiday"][Random.below(4)] }
+    body = json.object().put("outlook", outlook).finish()
+    request = web.Request { method: "PUT", body: :json(body) }
+    _ = trainer.request("/leagues/{id}/days/{day}/outlook", request)
+    chosen.push(Outlook { day, outlook })
+  }
+
+  chosen
+}
+
+fn check_outlooks(trainer: web.Client, id: Str, to_come: [Outlook]) {
+  if trainer.get_json<Outlooks>("/leagues/{id}/outlooks").outlooks != to_come {
+    panic("the list isn't of the choices to come")
+  }
+
+  next = to_come.first() else return
+  if trainer.get_json<Outlook>("/leagues/{id}/forecast") != next {
+    panic("a day doesn't have its chosen outlook")
+  }
+}
+
 fn run_largest_rehearsal(trainer: web.Client, id: Str, grid: Grid, day: Int) {
   names = grid.equipment()
   body = json.encode(Rehearsal {
@@ -126,6 +153,13 @@ fn check_season_is_over(trainer: web.Client, id: Str) {
     request = web.Request { method: "POST", body: :json(body) }
     check_refused(trainer.send("/leagues/{id}/stations/alder/rehearsal", request), code)
   }
+
+  for (day, code) in [(365, "too_late"), (366, "no_such_day")] {
+    request = web.Request { method: "PUT", body: :json(`{"outlook":"cold"}`) }
+    check_refused(trainer.send("/leagues/{id}/days/{day}/outlook", request), code)
+  }
+
+  check_outlooks(trainer, id, [])
 }
 
 fn check_refused(sent: web.SendResult, code: Str) {
@@ -172,8 +206,10 @@ fn main() {
   id = trainer.post_json<Created>("/leagues", `{"name":"Winter"}`).id
   submit_longest_plan(trainer, id, grid)
   add_most_breakdowns(trainer, id, grid)
+  chosen = choose_every_outlook(trainer, id)
 
   for day in 1..=season_days {
+    check_outlooks(trainer, id, chosen[day - 1..])
     run_largest_rehearsal(trainer, id, grid, day)
     _ = trainer.post("/leagues/{id}/days/{day}/run", :empty)
   }
