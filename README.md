@@ -2,8 +2,8 @@
 
 A power station league, as an HTTP service. Up to four control room shifts each run a station on one
 small grid. Knowing only a forecast, they say which generators to warm up tomorrow and what to
-charge. Their trainer adds breakdowns and runs the day. Each shift then gets its earnings, and the
-reason for every instruction to turn down.
+charge. Their trainer may add breakdowns and choose the weather, and runs the day. Each shift then
+gets its earnings, and the reason for every instruction to turn down.
 
 ## Running it
 
@@ -38,6 +38,7 @@ curl -s -H "$ann" -X PUT $league/stations/alder/plan --json '{"day": 1, "offers"
 
 curl -s -H "$tess" $league/days/1/breakdowns \
   --json '{"equipment": "highfell-eastport", "from_hour": 17, "until_hour": 20}'
+curl -s -H "$tess" -X PUT $league/days/2/outlook --json '{"outlook": "cold"}'
 curl -s -H "$tess" -X POST $league/days/1/run
 
 curl -s -H "$ann" $league/days/1 | jq '.hours[18]'
@@ -66,6 +67,15 @@ it less), `plan_ended`, `breakdown` or `tripped`. NOTES.md has the finer rules.
 A statement has an entry for each generator's hour, and `totals` for each generator's day: its
 `output` in MWh, the `starts` that it paid for, its `revenue`, `costs` and `earnings`, and the
 megawatts that it was `turned_down` for each reason.
+
+## Choosing an outlook
+
+A day's outlook is `mild`, `cold`, `hot` or `holiday`, and sets its forecast. Day 1 is mild, and
+later days are drawn at random unless the trainer has chosen. The shifts only see a day's outlook
+once it's the next to be run.
+
+So choose before you run the day before. After that the forecast is out, and choosing another
+outlook, or withdrawing the choice, is 409 `too_late`.
 
 ## Rehearsing
 
@@ -104,6 +114,8 @@ These are under `/leagues/:id`, and give 404 to anyone outside that league:
 | `GET /stations/:station/plan` | trainer, that shift | The plan that stands |
 | `POST /days/:day/breakdowns` | trainer | Breaking a line or a generator on a day to come |
 | `GET /breakdowns`, `DELETE /breakdowns/:id` | trainer | Listing and withdrawing those to come |
+| `PUT /days/:day/outlook` | trainer | Choosing or replacing the `outlook` of a day to come |
+| `GET /outlooks`, `DELETE /days/:day/outlook` | trainer | Listing and withdrawing the choices to come |
 | `POST /days/:day/run` | trainer | Running the next day |
 | `GET /days/:day` | all | Each hour's demand, flows, breakdowns and cuts |
 | `GET /days/:day/statements` | all | Earnings and reasons. A shift only gets its own |
@@ -156,18 +168,23 @@ day that runs to its end. That a day always does is only tested.
 - A day's results never change, and a day pays each station once, by its statement. Nothing but
   running a day changes a league's earnings, its generators' state or its outlook.
 - Only a station's shift writes its plan, though the trainer can drop it. Only the trainer changes
-  the breakdowns.
+  the breakdowns, or the choices of outlook.
+- If a day has a saved choice of outlook when it becomes the next, it's given that outlook. From
+  then until it's run, its choice can't be withdrawn or differ from its outlook. Running a day
+  leaves the choices for later days alone.
 
 **Proved of secrets** (src/access.stet and src/privacy.stet)
-- A shift's request for a rival's plan or for the coming breakdowns is refused, and its list of
-  statements has only its own.
+- A shift's request for a rival's plan, the coming breakdowns or the chosen outlooks is refused, and
+  its list of statements has only its own.
 - No GET's reply or refusal changes when a rival's plan does, or for anyone but the trainer, when a
-  breakdown to come does. That leaves out timing, the replies to writes, and another league's list
-  of breakdowns. It trusts each handler to pass its real caller. Once a day has been run on a plan,
-  its results can show a price, which is then no secret.
-- A rehearsal's reply or refusal doesn't change when any other station's plan does, or a breakdown
-  to come, even for the trainer. A rival who asks to rehearse a station learns nothing of its plan.
-  That too leaves out timing. The compiler checks that the route saves nothing.
+  breakdown to come or a saved choice of outlook does. That leaves out timing, the replies to
+  writes, and another league's lists of breakdowns and outlooks. It trusts each handler to pass its
+  real caller. Once a day has been run on a plan, its results can show a price, which is then no
+  secret. That running a day gives away no choice but the next day's is only tested.
+- A rehearsal's reply or refusal doesn't change when any other station's plan does, a breakdown to
+  come or a later day's choice of outlook, even for the trainer. A rival who asks to rehearse a
+  station learns nothing of its plan. That too leaves out timing. The compiler checks that the route
+  saves nothing.
 
 **Checked at run time**
 - The limits of lines hold because every dispatch is checked in exact arithmetic before it's used.
@@ -188,9 +205,11 @@ day that runs to its end. That a day always does is only tested.
   day's breakdowns, and save and show what came of it.
 - A rehearsal is given the right plans, what-ifs, forecast and last hour's demand, shows the right
   statement, refuses what it should, and leaves all that the others see as it was.
+- The routes save, list and withdraw just the choices of outlook that the trainer asks for, and
+  refuse what they should. A day with no choice is drawn at random.
 - The routes show the totals, and the generators as the last day left them.
 - A rival learns no secret from the reply to a write, and leagues are kept apart.
-- Days and earnings survive crashes, retries and races.
+- Days, earnings and chosen outlooks survive crashes, retries and races.
 
 src/audit.tests checks drawn days from their reports and statements alone, with its own power flow
 and its own rules of pay. test/run.stet plays and audits a whole season on the built server.
