@@ -123,22 +123,27 @@ These are under `/leagues/:id`, and give 404 to anyone outside that league:
 ## What's checked
 
 **Proved of each day's reports and statements** (`play_day` in src/results.stet). These cover every
-day that runs to its end. That a day always does is only tested.
+day that runs to its end. That a day always does is only tested. So is the model of the lines that
+these rules rely on: which lines are out, which towns the rest join, and how power divides.
 - Each hour's report has every town's real demand. The MW that the statements pay for, plus those
-  unserved, equal that demand exactly, and the cuts add up to what's unserved.
+  unserved, equal that demand exactly, and the cuts add up to what's unserved. Whether a cut is
+  rightly called an `overload` or a `shortage` is only tested.
 - Short of breaking or tripping, a generator keeps to its warm-up, ramp and capacity from each hour
   to the next. A day begins in the state that the league had, and leaves it the state that it ends
   in.
 - Each reported flow is within its line's limit. It's what the statements' outputs and the demand
-  served put on that line, to the nearest tenth. Which lines are out, which towns the rest join,
-  and each town's share of a line are only tested.
+  served put on that line, to the nearest tenth.
 - Generators are scheduled in order of price. Ties go in the grid's order on odd days, and in
-  reverse on even ones. No single MW could move to a cheaper generator, or from a cut to any
-  generator, without breaking a generator's limit or a line's.
+  reverse on even ones.
+- No single MW could move to a cheaper generator, or from a cut to any generator, without breaking a
+  generator's limit or a line's. Moving several at once isn't covered, and now and then it would be
+  a little cheaper. REVIEWS.md has a case.
 - A generator's instructions to turn down add up to exactly what it was turned down by, and each
-  reason is true of its hour. It's never told of more `lower_demand`, `cheaper_power` or
-  `less_relief` than there was. That two generators aren't told of the same megawatts, and which
-  lines an `overload` names, are only tested.
+  gives a cause that occurred in that hour. It's never told of more `lower_demand`, `cheaper_power`
+  or `less_relief` than there was. That two generators aren't told of the same megawatts is only
+  tested.
+- A generator is only told of an `overload` if the lines keep it from taking one more MW from dearer
+  power or a cut. How many MW are put down to that, and which lines are named, are only tested.
 - Each generator has one entry an hour, with its plan's price. Its rate, fuel, starts and heating
   are exactly as NOTES.md says, and its station is paid the sum.
 - The real demand is within about 10% of the forecast for the outlook that the league had before the
@@ -158,7 +163,7 @@ day that runs to its end. That a day always does is only tested.
 - A generator only trips if it can't stop within the hour, and the solver finds no dispatch that
   keeps it on beside those that stayed.
 - Outside its plan, a generator comes down as fast as it can. It only eases if the solver finds no
-  dispatch that lets it stop, and then it still falls by a fifth.
+  dispatch that lets it stop, and then it still falls by at least a fifth.
 
 **Proved of plans** (`find_flaw` in src/plan.stet)
 - A plan passes just if it only offers its own station's generators, in hours that don't overlap.
@@ -169,22 +174,23 @@ day that runs to its end. That a day always does is only tested.
   running a day changes a league's earnings, its generators' state or its outlook.
 - Only a station's shift writes its plan, though the trainer can drop it. Only the trainer changes
   the breakdowns, or the choices of outlook.
-- If a day has a saved choice of outlook when it becomes the next, it's given that outlook. From
-  then until it's run, its choice can't be withdrawn or differ from its outlook. Running a day
-  leaves the choices for later days alone.
+- When a day becomes the next, it's given the outlook that's saved as the trainer's choice, if there
+  is one. That choice then stands until the day is run. Running a day leaves later choices alone.
+  That the trainer's other requests change just the choices that they name is only tested.
 
 **Proved of secrets** (src/access.stet and src/privacy.stet)
 - A shift's request for a rival's plan, the coming breakdowns or the chosen outlooks is refused, and
   its list of statements has only its own.
-- No GET's reply or refusal changes when a rival's plan does, or for anyone but the trainer, when a
-  breakdown to come or a saved choice of outlook does. That leaves out timing, the replies to
-  writes, and another league's lists of breakdowns and outlooks. It trusts each handler to pass its
-  real caller. Once a day has been run on a plan, its results can show a price, which is then no
-  secret. That running a day gives away no choice but the next day's is only tested.
-- A rehearsal's reply or refusal doesn't change when any other station's plan does, a breakdown to
-  come or a later day's choice of outlook, even for the trainer. A rival who asks to rehearse a
-  station learns nothing of its plan. That too leaves out timing. The compiler checks that the route
-  saves nothing.
+- A shift gets the same reply or refusal from every GET, whatever is saved as a rival's plan, a
+  breakdown to come or a choice of outlook.
+- A rehearsal's reply or refusal doesn't depend on another station's plan, a breakdown to come or a
+  later day's choice of outlook, even for the trainer. A rival who asks to rehearse a station learns
+  nothing of its plan. The compiler checks that a rehearsal saves nothing.
+
+These proofs are about reading. That a write gives no secret away, by its reply or by what else it
+changes, is only tested. Running a day is a write, and its results can show a price, which is then
+no secret. The proofs also leave out timing, and another league's lists of breakdowns and outlooks.
+They trust each route to pass on its real caller, and a new GET needs a proof of its own.
 
 **Checked at run time**
 - The limits of lines hold because every dispatch is checked in exact arithmetic before it's used.
@@ -200,7 +206,8 @@ day that runs to its end. That a day always does is only tested.
 - The solver finds a safe dispatch if there is one, and cuts nothing for the lines if that can be
   done. Its search stops after 200 tries, so it could miss one.
 - Relief cuts as little as it can, and then costs as little. It's solved in fractions and then
-  rounded, so it can cut a megawatt or so more than the best whole numbers would.
+  rounded, so it can cut a megawatt or so more than the best whole numbers would, or cost a little
+  more.
 - The routes show the forecast that a day is then run on, run it with the standing plans and that
   day's breakdowns, and save and show what came of it.
 - A rehearsal is given the right plans, what-ifs, forecast and last hour's demand, shows the right
@@ -208,7 +215,7 @@ day that runs to its end. That a day always does is only tested.
 - The routes save, list and withdraw just the choices of outlook that the trainer asks for, and
   refuse what they should. A day with no choice is drawn at random.
 - The routes show the totals, and the generators as the last day left them.
-- A rival learns no secret from the reply to a write, and leagues are kept apart.
+- Leagues are kept apart.
 - Days, earnings and chosen outlooks survive crashes, retries and races.
 
 src/audit.tests checks drawn days from their reports and statements alone, with its own power flow
