@@ -1,5 +1,81 @@
 # Reviews
 
+## 2027-01-08, a second look
+Two bugs against rule 4. They're like the one in the review below, but are worth thousands of crowns
+in an hour. Both are rare: of 8,630 drawn days with ordinary prices, three were out by 500 crowns or
+more. All of this was tried on the built server.
+
+- About 270,000 rehearsed days, with up to 200 what-ifs. None failed. Most were steered toward one
+  kind of trouble, and checked for that: dear relief or too large a cut (against a separate search
+  in whole MW), easing, a long wait or a slow day. The worst cut was 1 MW too large, the longest
+  wait of a repaired line was an hour, and the slowest day took 42 ms.
+- Easing, which the last review never reached. It takes a plan that ends at the wrong moment, such
+  as just as highfell-midvale and eastport-kingsbury both break. In 665 cases it was always needed,
+  fell by a fifth, was paid its fuel at most, and was over in an hour.
+- A league 30 days in, saved by the first release (c90dfd1) and opened by this one. Its results,
+  plan and breakdowns were the same, and it could use totals, rehearsals and outlooks. The first
+  release then refused the data, and left it whole.
+- Twenty full seasons (171 MB), paging through them, and deleting them during reads and kills.
+- 300 days of a plan racing its shift's dismissal, and of breakdowns added and withdrawn during the
+  run.
+- Odd names and plans, misspelt and repeated fields, a dismissed shift's repeat, and a deleted
+  account's name taken by someone else.
+
+### Bug: one needless MW nearly doubles a generator's pay
+**Input.** In a new league, `POST /stations/damson/rehearsal` with:
+
+```json
+{"day": 1, "demand_percent": 97,
+  "breakdowns": [{"equipment": "eastport-kingsbury", "from_hour": 1, "until_hour": 22}],
+  "offers": [{"generator": "damson-coal", "price": 80}, {"generator": "damson-gas", "price": 80},
+    {"generator": "damson-jet", "price": 91}],
+  "rivals": {
+    "alder": [{"generator": "alder-coal", "price": 40}, {"generator": "alder-gas", "price": 45},
+      {"generator": "alder-jet", "price": 90}],
+    "birch": [{"generator": "birch-coal", "price": 40}, {"generator": "birch-gas", "price": 45},
+      {"generator": "birch-jet", "price": 90}],
+    "cedar": [{"generator": "cedar-coal", "price": 41}, {"generator": "cedar-gas", "price": 45},
+      {"generator": "cedar-jet", "price": 91}]}}
+```
+
+**What it did.** In hour 21, damson-coal falls from 160 to 129, which is 1 MW more than its ramp
+forces. So all 129 MW are paid its own price of 80, which is 10,320 crowns. The gas generators, at
+45, make 98 (alder), 0 (birch) and 45 (cedar).
+
+**The right answer** is damson-coal 128, with the gas at 97, 1 and 46. That keeps to every ramp and
+serves all the demand. In exact fractions, midvale-kingsbury and eastport-southbay are just full,
+and no line is over. So nothing forces the MW at 80. Without it, NOTES.md pays damson-coal the
+dearest chosen offer, 45, which is 5,760. Damson is overpaid by 4,560 crowns.
+
+One such MW also lifts the rate of every other generator that can't fall faster. The most that I
+found was 11,120 crowns in an hour, over all the stations.
+
+### Bug: in an hour with a cut, relief can be both dearer and serve less than it could
+**Input.** In a new league, `POST /stations/birch/rehearsal` with this. Nothing is broken.
+
+```json
+{"day": 1, "demand_percent": 109,
+  "offers": [{"generator": "birch-coal", "price": 40}, {"generator": "birch-gas", "price": 45},
+    {"generator": "birch-jet", "price": 90}],
+  "rivals": {"alder": [{"generator": "alder-gas", "price": 65}], "cedar": [],
+    "damson": [{"generator": "damson-coal", "price": 41}, {"generator": "damson-gas", "price": 66},
+      {"generator": "damson-jet", "price": 120}]}}
+```
+
+**What it did.** Hour 19 is the first row. birch-gas and alder-gas are told `overload`.
+
+| | Cut in kingsbury | Cut in eastport | alder-gas, at 65 | birch-gas, at 45 | damson-jet, at 120 | The hour's cost |
+|-|-|-|-|-|-|-|
+| The program | 113 | 0 | 198 | 118 | 95 | 55,740 |
+| The least cut | 90 | 22 | 200 | 125 | 87 | 55,225 |
+| The same cut | 66 | 47 | 200 | 134 | 77 | 54,430 |
+
+**The right answer** is the second row, or the third if the spare MW of cut is allowed. Both keep to
+every ramp, and to every line's limit in exact fractions. So for the cut that it made, the program
+took 18 MW at 120 that cheaper generators could have made, for 1,310 crowns more. README.md says
+that relief cuts as little as it can and then costs as little, or "a little more". Only a shortage
+has a rule on which town is cut. The most that I found was 2,140 crowns in an hour.
+
 ## 2027-01-08, after chosen outlooks
 One small bug, and none in the outlook routes. All of this was tried on the built server.
 
