@@ -1,10 +1,7 @@
 # Notes
 
 ## Open questions about the spec
-- **Can the trainer change the next day's outlook?** No. It's a day to come, but the shifts can
-  already see its forecast, and rule 8 holds the day to that. So choosing another outlook for it, or
-  withdrawing its choice, is 409 `too_late`, and day 1 is always mild. Choosing the outlook that it
-  already has is accepted and listed, and withdrawing when it has no choice is 404.
+None.
 
 ## Rules that must always hold
 1. Each hour, the whole megawatts generated plus the demand left unserved equal the demand exactly.
@@ -46,6 +43,9 @@
 - Earnings and past statements belong to the station, so a new shift inherits them.
 - A league's first day is mild, and follows a day that the house ran, so every generator is warm.
   Later outlooks are drawn at random, unless the trainer chose them.
+- The next day's outlook can't be changed, or its choice withdrawn. Either is 409 `too_late`, so day
+  1 is always mild. Choosing the outlook that it already has is accepted and listed, and withdrawing
+  when it has no choice is 404.
 - The real demand is drawn as the day is run, and is within about 10% of the forecast.
 - Equal prices are taken in the order of the grid's generators on odd days, and in reverse on even.
 - Output that's only taken because a generator can't fall faster is paid no more than the dearest
