@@ -7,12 +7,14 @@ import server/request_search
 import server/scenarios { Reply, TestClient, anonymous, as_user, kill, set_disk_fault, start, wait }
 import server/two_worlds
 import ./league { League, Person }
+import ./plan { house_offers }
 import ./power/day { Breakdown, Day, Offer }
 import ./power/grid { Megawatts, Price }
 import ./power/hour { GridState }
 import ./power/map { league_grid }
 import ./power/report { HourReport }
 import ./power/samples { league_days }
+import ./power/statement { Entry, Statement }
 import ./power/totals { Totaled }
 import ./results { run_day }
 
@@ -806,14 +808,14 @@ fn offers_of(today: Day, station: Str) -> List<Offer> {
   today.offers.filter(it => it.generator.starts_with(station))
 }
 
-// Birch's rehearsal, if it guesses all of the day's plans and breakdowns.
-fn right_guess(today: Day, demand_percent: Int) -> Text {
+// A station's rehearsal, if it guesses all of the day's plans and breakdowns.
+fn right_guess(today: Day, station: Str, demand_percent: Int) -> Text {
   rivals =
-    Map.of(league_grid.stations.filter(it => it != "birch"), it => (copy it, offers_of(today, it)))
+    Map.of(league_grid.stations.filter(it => it != station), it => (copy it, offers_of(today, it)))
 
   json.object()
     .put("day", today.number)
-    .put("offers", offers_of(today, "birch"))
+    .put("offers", offers_of(today, station))
     .put("rivals", rivals)
     .put("breakdowns", today.breakdowns)
     .put("demand_percent", demand_percent)
@@ -853,7 +855,7 @@ test "rehearsals of drawn days only differ from the real ones by their demand" (
     var rng = random.new(seed)
     for today in league_days(edit rng) {
       percent = rng.between(90, 110)
-      tried = game.rehearse_as(game.bo, "birch", right_guess(today, percent))
+      tried = game.rehearse_as(game.bo, "birch", right_guess(today, "birch", percent))
       check_demand(tried, game.bo.get("{game.path}/forecast"), grid_state.demand, percent)
       var on_paper = copy grid_state
       check_results(today, edit on_paper, tried.json_at("hours"), tried.json_at("statement"))
@@ -937,6 +939,85 @@ test "a rehearsal is refused if any part of it is wrong" with scenarios {
     expect game.run(1).status() == 200
     late = game.rehearse(`{"day":1}`)
     expect late.status() == 409 and late.text_at("error") == "too_late"
+  })
+}
+
+// Day 1, with each station's prices for coal, gas and jet. The house runs any that isn't listed.
+fn first_day(prices: [(Str, [Price?; 3])], take breakdowns: List<Breakdown> = []) -> Day {
+  offers = league_grid.stations.flat_map(station => {
+    (_, own) = prices.first_where(it => it.0 == station) else return house_offers(station)
+    [0, 1, 2].filter_map(i => Offer {
+      generator: "{station}-{["coal", "gas", "jet"][i]}",
+      price: try own[i],
+    })
+  })
+
+  Day { number: 1, demand: [], offers, breakdowns }
+}
+
+// One hour's report, and its entries in the grid's order.
+data Rehearsed { report: HourReport, entries: List<Entry> }
+
+// The trainer rehearses each station with the same plans.
+fn Game.rehearse_hour(self, today: Day, hour: Size, demand_percent: Int = 100) -> Rehearsed {
+  replies = league_grid.stations.map(
+    station => @rehearse_as(@trainer, station, right_guess(today, station, demand_percent))
+  )
+  entries = replies.flat_map(it => json.decode<Statement>(it.json_at("statement")).entries)
+  Rehearsed {
+    report: json.decode<HourReport>(replies[0].json_at("hours.{hour}")),
+    entries: entries.filter(it => it.hour == hour),
+  }
+}
+
+fn Rehearsed.outputs(self) -> List<Int> { @entries.map(it => it.output) }
+fn Rehearsed.cuts(self) -> List<Int> { @report.towns.map(it => it.unserved) }
+fn Rehearsed.cost(self) -> Int { @entries.sum(it => it.output * (it.offer else 0)) }
+
+test "a needless megawatt doesn't get a generator its own price for all of its output"
+    with scenarios {
+  with_server(() => {
+    today = first_day(
+      [
+        ("alder", [40, 45, 90]),
+        ("birch", [40, 45, 90]),
+        ("cedar", [41, 45, 91]),
+        ("damson", [80, 80, 91]),
+      ],
+      [Breakdown { equipment: "eastport-kingsbury", from_hour: 1, until_hour: 22 }],
+    )
+    hour = new_game().rehearse_hour(today, 21, demand_percent: 97)
+    expect hour.entries[9] is Entry { output: 128, rate: 45, revenue: 5760, .. }
+    expect hour.outputs() is [160, alder, 0, 160, birch, 0, 160, cedar, 0, 128, 0, 0]
+      and alder + birch + cedar == 144
+    expect hour.report.unserved == 0 and hour.cost() == 36_080
+  })
+}
+
+test "in an hour with a cut, a jet doesn't make what gas could have" with scenarios {
+  with_server(() => {
+    today = first_day([
+      ("alder", [none, 65, none]),
+      ("birch", [40, 45, 90]),
+      ("cedar", [none, none, none]),
+      ("damson", [41, 66, 120]),
+    ])
+    hour = new_game().rehearse_hour(today, 19, demand_percent: 109)
+    expect hour.outputs() == [0, 200, 0, 160, 125, 0, 0, 0, 0, 160, 200, 87]
+    expect hour.cuts() == [90, 0, 22, 0, 0, 0] and hour.cost() == 55_225
+  })
+}
+
+test "two cheaper generators take over from a dearer one, though neither could alone"
+    with scenarios {
+  with_server(() => {
+    today = first_day(
+      [("alder", [60, 110, 110]), ("cedar", [90, 100, 100]), ("damson", [30, 20, 70])],
+      [Breakdown { equipment: "eastport-kingsbury" }],
+    )
+    hour = new_game().rehearse_hour(today, 17)
+    expect hour.outputs() == [160, 105, 0, 160, 134, 0, 38, 0, 0, 160, 200, 1]
+    expect hour.cuts() == [9, 0, 0, 0, 0, 0] and hour.cost() == 48_550
   })
 }
 
