@@ -1,7 +1,7 @@
 // Audits drawn days as a player could, from the grid, the plans, and the reports and statements
 // alone. None of this calls the simulation's own helpers, or a slip in one would be in both.
 import ./power/day { Day }
-import ./power/grid { Grid }
+import ./power/grid { Generator, Grid }
 import ./power/hour { GridState }
 import ./power/report { HourReport }
 import ./power/samples { random_play }
@@ -288,6 +288,78 @@ test "from one entry to the next, even over midnight, a generator keeps to its l
 // The least that a generator could have made in the hour after `last`.
 fn Seen.floor_after(self, generator: Size) -> Int {
   max(@entries[generator].output - @grid.generators[generator].ramp, 0)
+}
+
+// The least that a generator could have made in this hour, and the most.
+fn limits_of(generator: Size, last: Seen, now: Seen) -> (Int, Int) {
+  Generator { ramp, capacity, .. } = now.grid.generators[generator]
+  (before, entry) = (last.entries[generator].output, now.entries[generator])
+  match entry.status {
+    :running => (last.floor_after(generator), min(before + ramp, capacity))
+    :easing => (last.floor_after(generator), before * 4 / 5)
+    else => (entry.output, entry.output)
+  }
+}
+
+// A change to some towns' exports, and what it does to the demand that's cut and to the cost.
+data Shift { mw: Int = 0, cut: Int = 0, cost: Int = 0 }
+
+// The change if a town exported `more` MW than it did, taking its cheapest power first.
+fn shift_in(town: Size, more: Int, last: Seen, now: Seen) -> Shift? {
+  place = now.report.towns[town]
+  own = List
+    .filled_by(now.entries.size, i => Size(i))
+    .filter(i => now.grid.generators[i].town == place.town)
+  var left = more + place.unserved + own.sum(i => now.entries[i].output - limits_of(i, last, now).0)
+  var cost = 0
+  for i in own.sorted_by(i => now.merit(i)) {
+    (least, most) = limits_of(i, last, now)
+    extra = left.clamp(0, most - least)
+    cost += (least + extra - now.entries[i].output) * now.merit(i).0
+    left -= extra
+  }
+
+  if not (0 <= left <= place.demand) { return none }
+  Shift { mw: more, cut: left - place.unserved, cost }
+}
+
+// Whether `total`, with one of the options of each town that's left, would keep to every limit,
+// serve as much and cost less. `exports` already has the shifts that make up `total`.
+fn Seen.can_save(self, left: [(Size, List<Shift>)], total: Shift, edit exports: List<F64>) -> Bool {
+  (town, options) = left.first() else {
+    if total.mw != 0 or total.cut > 0 or total.cost >= 0 { return false }
+    flows = @flows(exports)
+    return List
+      .filled_by(flows.size, i => flows[i].abs() - F64(@grid.lines[i].limit))
+      .all(excess => excess < 1e-9)
+  }
+
+  for it in options {
+    exports[town] += F64(it.mw)
+    sum = Shift { mw: total.mw + it.mw, cut: total.cut + it.cut, cost: total.cost + it.cost }
+    if @can_save(left[1..], sum, edit exports) { return true }
+    exports[town] -= F64(it.mw)
+  }
+
+  false
+}
+
+test "no shift of a few megawatts in each town would serve as much for less" (seed: u64) {
+  hours = published(seed)
+  for at in 1..hours.size {
+    (last, now) = (hours[at - 1], hours[at])
+    if now.entries.all(it => it.output == it.scheduled) { continue }
+
+    for island in Set.of(List.filled_by(now.entries.size, i => now.towns_near(i).keys().sorted())) {
+      options = island.map(name => {
+        town = now.town_at(name)
+        (town, [-2, -1, 0, 1, 2].filter_map(mw => shift_in(town, mw, last, now)))
+      })
+
+      var exports = now.exports()
+      expect not now.can_save(options, Shift {}, edit exports)
+    }
+  }
 }
 
 fn has_new_breakdown_near(generator: Size, last: Seen, now: Seen) -> Bool {

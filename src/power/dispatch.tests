@@ -1,5 +1,5 @@
 import random { Rng }
-import ./grid { LineLimit }
+import ./grid { Grid, Line, LineLimit, Town }
 import ./map { league_grid }
 import ./samples { random_grid, triangle }
 
@@ -92,6 +92,78 @@ test "no whole outputs serve more demand, or serve the same for less" (seed: u64
   }
 
   expect island(limit, demand, [a, b]).dispatch()?.taken == best
+}
+
+// Four towns, all joined by tight lines, with demand in the first two. It's small enough to try
+// every dispatch, and its few prices often tie.
+fn small_mesh(edit rng: Rng) -> Island {
+  lines = [(0, 1), (0, 2), (0, 3), (1, 2), (1, 3), (2, 3)].map(((from, to)) => Line {
+    name: "{from}-{to}",
+    from: "{from}",
+    to: "{to}",
+    susceptance: rng.between(1, 4),
+    limit: 50,
+  })
+
+  towns = List.filled_by(4, i => Town { name: "{i}", peak_demand: 0 })
+  var network = Network(Grid { towns, lines, stations: [], generators: [] }, [])
+
+  outputs = List.filled_by(4, _ => rng.between(200, 400))
+  first = rng.between(0, outputs.sum())
+  exports = [outputs[0] - first, outputs[1] + first - outputs.sum(), outputs[2], outputs[3]]
+  for edit branch in network.branches {
+    branch.limit = max(branch.scaled_flow(exports).abs().ceil_div(branch.scale) + rng.below(3), 50)
+  }
+
+  generators = List.filled_by(
+    4,
+    town => generator(
+      town,
+      price: [20, 45, 45, 46, 120][rng.below(5)],
+      ceiling: outputs[town] + rng.below(12),
+      floor: outputs[town] - rng.below(12),
+    ),
+  )
+  loads: List<Load> = [
+    Load { town: 0, demand: first + rng.below(15) },
+    Load { town: 1, demand: outputs.sum() - first + rng.below(15) },
+  ]
+
+  cuts = loads.map(it => Source.cut(it.town, it.demand))
+  Island { sources: generators.sorted_by(it => it.price) + cuts, loads, network }
+}
+
+// What counts against a dispatch: its cut, then its cost, and then how far down the order it goes.
+fn Island.drawbacks(self, amounts: [Int]) -> (Int, Int, Int) {
+  var cut = 0, cost = 0, depth = 0
+  for i, source in @sources {
+    if source.is_cut() { cut += amounts[i] } else { cost += amounts[i] * source.price }
+    depth += amounts[i] * i
+  }
+
+  (cut, cost, depth)
+}
+
+// Tries all the amounts that begin with `chosen`.
+fn Island.can_beat(self, taken: [Int], edit chosen: List<Int>) -> Bool {
+  left = @demand() - chosen.sum()
+  source = @sources.get(chosen.size)
+    else return left == 0 and @drawbacks(chosen) < @drawbacks(taken) and @is_safe(chosen)
+
+  least = max(source.floor, left - @sources[chosen.size + 1..].sum(it => it.ceiling))
+  for mw in least..=min(source.ceiling, left) {
+    chosen.push(mw)
+    if @can_beat(taken, edit chosen) { return true }
+    _ = chosen.pop()
+  }
+
+  false
+}
+
+test "on a mesh, no whole amounts cut less, cost less, or keep better to the order" (seed: u64) {
+  var rng = random.new(seed), chosen = List<Int>()
+  mesh = small_mesh(edit rng)
+  expect mesh.dispatch() is some(it) and not mesh.can_beat(it.taken, edit chosen)
 }
 
 // An island that's drawn around a safe dispatch, with its lines and generators left hardly any
