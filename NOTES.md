@@ -8,7 +8,8 @@ None.
 2. Short of a breakdown, my generator never starts or changes output faster than its limits allow.
 3. No line carries more than its limit. An overload that can't be relieved cuts demand, and is
    reported.
-4. Dearer power is never taken in place of mine, unless a line or a generator's limits force it.
+4. Dearer power is never taken in place of mine, unless a line or a generator's limits force it,
+   even where several generators would have to move at once.
 5. I'm given a true reason for every megawatt that I'm told to turn down.
 6. A day is run once and paid once, and its results never change.
 7. No rival sees or changes my plan, and no shift knows of a breakdown or the real demand in
@@ -33,7 +34,12 @@ None.
 - A generator may trip when something else's breakdown leaves its output with nowhere to go.
 - No town's demand falls by more than a fifth in an hour, and every generator can shed a fifth of
   its capacity in an hour. Otherwise rules 1 and 2 couldn't both hold.
-- A cut needn't be the very smallest. It's rounded, and can be a megawatt or so more.
+- An hour's cost is the sum of each generator's output times its offer. With the same generators on
+  and lines in, no other whole outputs and cuts keep to every limit, serve as much, and cost less.
+- A day runs, or is rehearsed, in under a second. For that, the cheapest may be missed in one hour
+  of relief in 200 at most. On drawn days it was missed in 2 of 1,780,000, by 16 and 46 crowns.
+- A cut is the least that whole megawatts allow. If the search runs out of tries, it may be a
+  megawatt or so more.
 - No generator is turned down so that a repaired line can return, even if the line waits for good.
 - Anyone who can reach the service may sign up and found leagues, with no invitation.
 - A shift is one account. Any trainer may seat any member by name, and that member may leave. Nobody

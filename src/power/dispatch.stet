@@ -1,6 +1,7 @@
 // Dispatching one island for one hour: take the cheap power first, and then shift output until no
 // line is overloaded. A solver in floating point proposes the shift, and exact arithmetic decides.
 import ./grid { Megawatts }
+import ./lattice
 import ./merit { Source, is_cheapest_first, meets }
 import ./network { Network }
 import ./simplex { Bounds, Constraint, Variable, tolerance }
@@ -63,7 +64,7 @@ pub fn Island.dispatch(self) -> Dispatch? {
 
   scheduled = try merit.schedule(@sources, @demand())
   if @is_safe(scheduled) { return Dispatch { taken: scheduled, scheduled } }
-  Dispatch { scheduled, taken: @use_spare_room(try @relieve(shortage: @cut_in(scheduled))) }
+  Dispatch { scheduled, taken: @use_spare_room(try @relieve()) }
 }
 
 // Each town's generation less its consumption, when `amounts` are taken from the sources.
@@ -91,22 +92,68 @@ pub fn Island.is_safe(self, amounts: [Int]) -> Bool {
   not @network.branches.any(branch => branch.is_overloaded(exports))
 }
 
-// Finds whole amounts that overload no line. Margins are quick, but they miss amounts that fill a
-// line exactly. So those are searched for before giving up, or cutting more than the shortage.
-fn Island.relieve(self, shortage: Int) -> List<Int>? {
+// Other writers wait while a day is run. README.md says how seldom this is too few.
+const max_tries = 500
+
+// Some of the amounts that are left to search. None of them costs less than `least`.
+data Region { limits: List<Constraint>, least: F64 }
+
+// Finds the whole amounts that overload no line, cut least, and then cost least, by branch and
+// bound. If the solver's answer gives a fraction for a sum that has to be whole, it's asked again
+// with that sum held below the fraction, and then above.
+fn Island.relieve(self) -> List<Int>? {
   claim if result is some(amounts) { @is_met_by(amounts) and @can_carry(amounts) }
 
-  safe = try (@fit_by_margins() else @search(max_cut: @demand()))
-  if @cut_in(safe) == shortage { return safe }
-  @search(max_cut: shortage) else safe
+  var best = @fit_by_margins()
+  lines = @constraints(@network.branches.map(it => F64(it.unusable_room()) / F64(it.scale)))
+  sums = try @sums_to_branch_on(lines, gap: if best is none { F64.infinity() } else { usual_gap })
+  var untried: List<Region> = [Region { limits: sums + lines, least: 0.0 }]
+  for _ in 0..max_tries {
+    invariant if best is some(amounts) { @is_met_by(amounts) and @can_carry(amounts) }
+
+    cheapest = untried.find_min_by(it => it.least) else break
+    if not @would_beat(untried[cheapest].least, best) { break }
+
+    // Until some answer is safe, look widely. The cheap regions could use up every try.
+    limits = untried.remove(if best is none { 0 } else { cheapest }).limits
+    fractions = @cheapest_fractions(limits) else continue
+    amounts = @round(fractions)
+    if @is_safe(amounts) and @would_beat(@cost_of(amounts.map(mw => F64(mw))), best) {
+      best = amounts
+    }
+
+    totals = sums.map(it => it.sum_at(fractions))
+    at = totals.find_where(total => (total - total.round()).abs() > tolerance) else continue
+    var below = Region { limits, least: @cost_of(fractions) }
+    var above = copy below
+    below.limits[at].bounds.high = totals[at].floor()
+    above.limits[at].bounds.low = totals[at].ceil()
+    untried.push(below)
+    untried.push(above)
+  }
+
+  best
 }
 
-fn Island.cut_in(self, amounts: [Int]) -> Int {
-  List.filled_by(amounts.size, i => if @sources[i].is_cut() { amounts[i] } else { 0 }).sum()
+fn Island.would_beat(self, cost: F64, best: List<Int>?) -> Bool {
+  amounts = best else return true
+  cost < @cost_of(amounts.map(mw => F64(mw))) - tie_break / 2.0
 }
 
-// Rounding the solver's answer can put a full line just over its limit, so such a line is given a
-// margin, which grows until the rounding fits in it.
+// Whole megawatts tend to cost about this many crowns more than fractions would.
+const usual_gap = 20.0
+
+// Sums that are all whole just when the cut and each town's total are, and that vary little among
+// the answers within `gap` of the cheapest. Returns none if not even fractions keep to the `lines`.
+fn Island.sums_to_branch_on(self, lines: [Constraint], gap: F64) -> List<Constraint>? {
+  edges = try simplex.edges(@variables(), lines, budget: gap)
+  towns = Set.of(@sources.map(it => it.town)).map(town => @total_of(it => it.town == town).weights)
+  [@total_of(it => it.is_cut())] + lattice.narrowest_sums(towns, edges).map(it => Constraint(it))
+}
+
+// A safe answer for the search to beat, in case it runs out of tries. Rounding the solver's answer
+// can put a full line just over its limit, so such a line is given a margin, which grows until the
+// rounding fits in it.
 fn Island.fit_by_margins(self) -> List<Int>? {
   claim if result is some(amounts) { @is_met_by(amounts) and @can_carry(amounts) }
 
@@ -126,55 +173,27 @@ fn Island.no_margins(self) -> List<F64> { List.filled(@network.branches.size, 0.
 
 const margin_step = 0.125
 
-// A full search can take over 20,000 tries, and other writers wait while a day is run.
-const max_tries = 200
-
-// Looks for safe whole amounts by branch and bound. If the solver takes a fraction from a town's
-// sources, it's asked again with their total held below that, and then above.
-fn Island.search(self, max_cut: Int) -> List<Int>? {
-  claim if result is some(amounts) { @is_met_by(amounts) and @can_carry(amounts) }
-
-  towns =
-    List.filled_by(@network.town_count, town => @total_up_to(@demand(), it => it.town == town))
-  cut = @total_up_to(max_cut, it => it.is_cut())
-  var untried = Deque<List<Constraint>>()
-  untried.push_back(towns + [cut] + @constraints(@no_margins()))
-  for _ in 0..max_tries {
-    limits = try untried.pop_front()
-    fractions = @cheapest_fractions(limits) else continue
-    amounts = @round(fractions)
-    if @is_safe(amounts) { return amounts }
-
-    totals = towns.map(it => it.sum_at(fractions))
-    town = totals.find_max_by(mw => (mw - mw.round()).abs()) else panic("an island has a town")
-    var below = copy limits, above = copy limits
-    below[town].bounds.high = totals[town].floor()
-    above[town].bounds.low = totals[town].ceil()
-    untried.push_back(below)
-    untried.push_back(above)
-  }
-
-  none
-}
-
-// Limits what's taken from some of the sources together.
-fn Island.total_up_to(self, most: Int, is_counted: fn(Source) -> Bool) -> Constraint {
-  Constraint {
-    weights: @sources.map(it => if is_counted(it) { 1.0 } else { 0.0 }),
-    bounds: Bounds { low: 0.0, high: F64(most) },
-  }
+// What's taken from some of the sources together.
+fn Island.total_of(self, is_counted: fn(Source) -> Bool) -> Constraint {
+  Constraint(@sources.map(it => if is_counted(it) { 1.0 } else { 0.0 }))
 }
 
 // Added to a price for each place down the merit order, so that the solver keeps to it in a tie.
 const tie_break = 1e-4
 
-fn Island.cheapest_fractions(self, constraints: [Constraint]) -> List<F64>? {
-  variables = List.filled_by(@sources.size, i => Variable {
+fn Island.variables(self) -> List<Variable> {
+  List.filled_by(@sources.size, i => Variable {
     cost: F64(@sources[i].price) + F64(i) * tie_break,
     bounds: bounds_of(@sources[i]),
   })
+}
 
-  simplex.minimize(variables, constraints)
+fn Island.cost_of(self, amounts: [F64]) -> F64 {
+  Constraint(@variables().map(it => it.cost)).sum_at(amounts)
+}
+
+fn Island.cheapest_fractions(self, constraints: [Constraint]) -> List<F64>? {
+  simplex.minimize(@variables(), constraints)
 }
 
 fn bounds_of(source: Source) -> Bounds {
@@ -286,7 +305,7 @@ pub fn Island.lines_behind_cut(self, amounts: [Int]) -> List<Size> {
 
 // The least demand that could be cut, in fractions and at any price.
 fn Island.least_cut(self) -> F64 {
-  cut = @total_up_to(@demand(), it => it.is_cut())
+  cut = @total_of(it => it.is_cut())
   variables = List.filled_by(@sources.size, i => Variable {
     cost: cut.weights[i],
     bounds: bounds_of(@sources[i]),

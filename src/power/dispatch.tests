@@ -207,6 +207,11 @@ test "a safe dispatch is found, however little room the lines leave it" (seed: u
   }
 }
 
+test "a safe dispatch is found when it's far from the cheapest fractions" {
+  var rng = random.new(each(29_105, 117_932, 660_692))
+  expect with_narrow_way(edit rng, cuts_demand: true).dispatch() is not none
+}
+
 test "nothing is cut if it can all be served, however little room the lines leave" (seed: u64) {
   var rng = random.new(seed)
   for _ in 0..20 {

@@ -45,6 +45,14 @@ pub fn Branch.is_full(self, exports: [Int]) -> Bool {
   @scaled_flow(exports).abs() > (@limit - 1) * @scale
 }
 
+// Whole megawatts only change its flow in steps. This is the part of its limit, times `scale`,
+// that's left over after the last step.
+pub fn Branch.unusable_room(self) -> Int {
+  var step = 0
+  for share in @shares { step = step.gcd(share) }
+  @limit * @scale % step
+}
+
 // Whether it has each of the grid's towns once, and each line in service once, with its own limit.
 pub spec fn Network.is_of(self, grid: Grid, lines_out: [Size]) -> Bool {
   @town_count == grid.towns.size

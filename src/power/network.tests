@@ -23,6 +23,15 @@ test "a town that loses all its lines is an island" {
   expect flows(network, [90, 0, -90]) == [90]
 }
 
+// With a-c twice as ready, it carries 4/5 of what a sends to c, and 2/5 of what b does.
+test "whole megawatts can't always fill a line" {
+  (limit, fifths_left) = each((100, 0), (101, 1))
+  var uneven = triangle(limit)
+  uneven.lines[1].susceptance = 2
+  direct = Network(uneven, []).branches[1]
+  expect direct.unusable_room() * 5 == fifths_left * direct.scale
+}
+
 test "a line may be full, but a fraction more overloads it in either direction" {
   direct = Network(triangle(100), []).branches[1]
   sign = each(1, -1)

@@ -10,12 +10,44 @@ pub data Variable { cost: F64, bounds: Bounds }
 // The sum of the variables, each times its weight, has to be within `bounds`.
 pub data Constraint { weights: List<F64>, bounds: Bounds }
 
+// A sum that has no bounds yet.
+pub fn Constraint.new(take weights: List<F64>) -> Constraint {
+  Constraint { weights, bounds: Bounds { low: -F64.infinity(), high: F64.infinity() } }
+}
+
 pub fn Constraint.sum_at(self, values: [F64]) -> F64 {
   List.filled_by(values.size, i => @weights[i] * values[i]).sum()
 }
 
 // Returns the values that cost least in total, or none if no values meet every constraint.
 pub fn minimize(variables: [Variable], constraints: [Constraint]) -> List<F64>? {
+  tableau = try solve(variables, constraints)
+  var values = List.filled(variables.size + constraints.size, 0.0)
+  for column in tableau.columns { values[column.id] = column.value() }
+  for at, row in tableau.rows { values[row.id] = tableau.value(at) }
+  values.truncate(variables.size)
+  values
+}
+
+// The ways to leave the cheapest values, one for each bound that holds them. Each is the change in
+// every variable, on letting go of that bound until it costs `budget` or reaches its opposite.
+pub fn edges(variables: [Variable], constraints: [Constraint], budget: F64) -> List<List<F64>>? {
+  tableau = try solve(variables, constraints)
+  List.filled_by(tableau.columns.size, at => {
+    Column { id, bounds, is_high } = tableau.columns[at]
+    (span, cost) = (bounds.high - bounds.low, tableau.costs[at].abs())
+    length = if span * cost > budget { budget / cost } else { span }
+    step = if is_high { -length } else { length }
+
+    var changes = List.filled(variables.size + constraints.size, 0.0)
+    changes[id] = step
+    for row in tableau.rows { changes[row.id] = row.weights[at] * step }
+    changes.truncate(variables.size)
+    changes
+  })
+}
+
+fn solve(variables: [Variable], constraints: [Constraint]) -> Tableau? {
   require variables.all(variable => variable.cost >= 0.0)
 
   var tableau = Tableau {
@@ -33,11 +65,7 @@ pub fn minimize(variables: [Variable], constraints: [Constraint]) -> List<F64>? 
     tableau.pivot(row, try tableau.cheapest_remedy(row, is_too_high), is_too_high)
   }
 
-  var values = List.filled(variables.size + constraints.size, 0.0)
-  for column in tableau.columns { values[column.id] = column.value() }
-  for at, row in tableau.rows { values[row.id] = tableau.value(at) }
-  values.truncate(variables.size)
-  values
+  tableau
 }
 
 // Each variable, and each constraint's sum, is either a column, which is held at one of its bounds,

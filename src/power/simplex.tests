@@ -21,6 +21,16 @@ test "there's no answer if a constraint can't be met" {
     is none
 }
 
+test "an edge ends when it has cost the budget, or reached the opposite bound" {
+  constraints = [
+    Constraint { weights: [1.0, 1.0], bounds: between(10, 10) },
+    Constraint { weights: [2.0, 0.0], bounds: between(0, 5) },
+  ]
+
+  expect edges(cheap_and_dear, constraints, budget: 4.0) is some(all) and all.has([-1.0, 1.0])
+  expect edges(cheap_and_dear, constraints, budget: 99.0) is some(all) and all.has([-2.5, 2.5])
+}
+
 fn weighted_sum(weights: [F64], values: [F64]) -> F64 {
   weights[0] * values[0] + weights[1] * values[1] + weights[2] * values[2]
 }
