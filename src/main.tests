@@ -11,6 +11,7 @@ import ./plan { house_offers }
 import ./power/day { Breakdown, Day, Offer }
 import ./power/grid { Megawatts, Price }
 import ./power/hour { GridState }
+import ./power/machine { Status }
 import ./power/map { league_grid }
 import ./power/report { HourReport }
 import ./power/samples { league_days }
@@ -1018,6 +1019,26 @@ test "two cheaper generators take over from a dearer one, though neither could a
     hour = new_game().rehearse_hour(today, 17)
     expect hour.outputs() == [160, 105, 0, 160, 134, 0, 38, 0, 0, 160, 200, 1]
     expect hour.cuts() == [9, 0, 0, 0, 0, 0] and hour.cost() == 48_550
+  })
+}
+
+test "a repaired line returns if that keeps the cheaper generator on" with scenarios {
+  (coal, gas, statuses) = each(
+    (40, 65, [Status.running, :tripped, :running]),
+    (50, 45, [Status.tripped, :running, :running]),
+    (70, 45, [Status.running, :running, :running]),
+  )
+  with_server(() => {
+    today = first_day(
+      [("alder", [coal, gas, 90])],
+      [
+        Breakdown { equipment: "northmoor-highfell", until_hour: 12 },
+        Breakdown { equipment: "northmoor-midvale", from_hour: 12 },
+      ],
+    )
+    hour = new_game().rehearse_hour(today, 12)
+    expect hour.report.lines[0].state is not :out
+    expect hour.entries[..3].map(it => it.status) == statuses
   })
 }
 
