@@ -184,6 +184,17 @@ spec fn Hour.is_run_with(
     }
 }
 
+// Whether the first of `units` that only one of the two hours trips is one that this hour keeps.
+spec fn Hour.keeps_cheaper_than(self, other: Hour, units: [Unit]) -> Bool {
+  any at, unit in units {
+    not @has_tripped(unit)
+      and other.has_tripped(unit)
+      and every ahead in units[..at] { @has_tripped(ahead) == other.has_tripped(ahead) }
+  }
+}
+
+spec fn Hour.has_tripped(self, unit: Unit) -> Bool { @run_of(unit.generator).unit.is_tripped() }
+
 // Switching a repaired line back in changes every flow. It waits if that would trip a generator.
 fn run_with_repairs(
   grid: Grid,
@@ -194,6 +205,15 @@ fn run_with_repairs(
 ) -> Hour {
   proved require are_lined_up(units, grid, conditions), conditions.demand.size == grid.towns.size
   claim result.is_run_with(grid, before, units, conditions)
+
+  // A sound line is only out if that keeps a generator on, ahead of any that it trips.
+  claim every line in result.lines_out {
+    broken.has(line)
+      or result.keeps_cheaper_than(
+        run_without(grid, before, result.lines_out.filter(it => it != line), units, conditions),
+        units,
+      )
+  }
 
   var waiting = before.lines_out.filter(line => not broken.has(line))
   all_in = run_without(grid, before, broken, units, conditions)

@@ -1,5 +1,6 @@
 import random
 import ./grid { Line, Town }
+import ./map { league_grid }
 import ./samples { generator_at, random_grid, triangle }
 
 // A slow generator in town a, and a quick one in town c, where all the demand is.
@@ -76,41 +77,50 @@ test "a generator is stopped slowly if its leaving would overload a line" {
   expect run(tight, state, b_has_ended).state_after(tight).machines == [:warm(150), :cold]
 }
 
-fn tripped_in(done: Hour) -> Set<Text> {
-  runs = done.islands.flat_map(island => island.runs)
-  Set.of(runs.filter(it => it.unit.status() is :tripped).map(it => it.unit.generator.name))
+// Whether each generator tripped, cheapest first. So the lesser of two such lists is the one that
+// keeps the first generator on which they differ.
+fn trips_in(done: Hour, grid: Grid) -> List<Bool> {
+  Conditions { offers, reverses_ties, .. } = done.conditions
+  List
+    .filled_by(offers.size, i => i)
+    .sorted_by(
+      i => (offers[i] else grid.generators[i].fuel_cost, if reverses_ties { -i } else { i })
+    )
+    .map(i => done.run_of(grid.generators[i]).unit.status() is :tripped)
 }
 
-// The generators that would trip in the hour, if just those lines were out.
-fn tripped_without(lines: [Size], grid: Grid, before: GridState, given: Conditions) -> Set<Text> {
-  tripped_in(run_without(grid, before, lines, merit_order(grid, before, given), given))
+// The same, had just those lines been out.
+fn trips_without(lines: [Size], grid: Grid, before: GridState, given: Conditions) -> List<Bool> {
+  trips_in(run_without(grid, before, lines, merit_order(grid, before, given), given), grid)
 }
 
 // A drawn day hardly ever has a line that waits, so here half of the lines change every six hours.
-test "a repair trips no generator, and a repaired line only waits if it would" (seed: u64) {
+test "a repaired line waits, or trips a generator, only to keep a cheaper one on" (seed: u64) {
   var rng = random.new(seed)
-  grid = random_grid(edit rng)
-  var state = GridState.cold(grid)
-  for _ in 0..20 {
-    broken = List.filled_by(grid.lines.size, line => Size(line)).filter(_ => rng.chance(0.4))
-    given = Conditions {
-      demand: grid.towns.map(it => it.peak_demand),
-      offers: grid.generators.map(_ => some(Price(rng.below(121)))),
-      broken: grid.line_names(broken),
-      reverses_ties: false,
-    }
-
-    for _ in 0..6 {
-      done = run(grid, state, given)
-      tripped = tripped_in(done)
-      expect tripped.is_empty()
-        or tripped_without(broken + state.lines_out, grid, state, given).has_all(tripped)
-      for waiting in done.lines_out.filter(line => not broken.has(line)) {
-        others = done.lines_out.filter(line => line != waiting)
-        expect not tripped.has_all(tripped_without(others, grid, state, given))
+  for grid in [random_grid(edit rng), league_grid] {
+    var state = GridState.cold(grid)
+    for _ in 0..20 {
+      broken = List.filled_by(grid.lines.size, line => Size(line)).filter(_ => rng.chance(0.4))
+      given = Conditions {
+        demand: grid.towns.map(it => it.peak_demand),
+        offers: grid.generators.map(_ => some(Price(rng.below(25) * 5))),
+        broken: grid.line_names(broken),
+        reverses_ties: rng.chance(0.5),
       }
 
-      state = done.state_after(grid)
+      for _ in 0..6 {
+        done = run(grid, state, given)
+        trips = trips_in(done, grid)
+        expect not trips.has(true)
+          or trips <= trips_without(broken + state.lines_out, grid, state, given)
+        for waiting in done.lines_out.filter(line => not broken.has(line)) {
+          others = done.lines_out.filter(line => line != waiting)
+          expect trips < trips_without(others, grid, state, given)
+          expect trips < trips_without(broken, grid, state, given)
+        }
+
+        state = done.state_after(grid)
+      }
     }
   }
 }
