@@ -27,6 +27,7 @@ None.
     or withdraw it.
 14. Until a day is the next to be run, no shift can tell what outlook the trainer chose for it, or
     whether they chose at all.
+15. My generator never trips just so that a dearer one can stay on while a repaired line waits.
 
 ## Other rules
 - A generator is paid its own price, and not one price for the whole market.
@@ -74,7 +75,11 @@ None.
   statement says `warming`.
 - A day lists what's `broken`, and tries repaired lines, in the order that the trainer added them. A
   rehearsal goes by the order of its what-ifs.
-- A repaired line stays `out` for as long as switching it back in would trip a generator.
+- A repaired line stays `out` only if the first generator, in order of price, that trips one way and
+  not the other would be tripped by switching it in. So a repair may trip a generator, but only to
+  keep one that's ahead of it.
+- Several repaired lines are tried one at a time by that test, starting again whenever one returns.
+  Any that are left then return together, if that passes it.
 - A line that only fills up as output is shifted is `normal`, though an `overload` may name it.
 - A cut names the full lines that force it, and not those that only hold cheap power back. If either
   of two would force it alone, one is named. If only whole megawatts force it, every full line is.

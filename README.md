@@ -164,6 +164,11 @@ these rules rely on: which lines are out, which towns the rest join, and how pow
 - Outside its plan, a generator comes down as fast as it can. It only eases if the solver finds no
   dispatch that lets it stop, and then it still falls by at least a fifth.
 
+**Proved of repaired lines** (`run_with_repairs` in src/power/hour.stet)
+- A sound line is only left out if the solver, with that line in, trips a generator that stayed on,
+  and saves none that's ahead of it in order of price. That several lines return if they only can
+  together is only tested.
+
 **Proved of plans** (`find_flaw` in src/plan.stet)
 - A plan passes just if it only offers its own station's generators, in hours that don't overlap.
   That the route refuses any other is only tested.
@@ -200,8 +205,8 @@ They trust each route to pass on its real caller, and a new GET needs a proof of
 **Only tested**
 - The flows obey Kirchhoff's laws, each relieved line is reported, and a cut names just the full
   lines that force it.
-- A generator only trips in an hour when something near it newly breaks. A repair trips none, and a
-  repaired line only waits if it would.
+- A generator only trips in an hour when something near it newly breaks. A repair only trips one
+  to keep another that's ahead of it in order of price.
 - The solver finds a safe dispatch if there is one, and cuts nothing for the lines if that can be
   done. Its search stops after 500 tries, so it could miss one.
 - Relief cuts as little as whole megawatts can, and then costs as little, even where several

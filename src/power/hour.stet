@@ -195,7 +195,8 @@ spec fn Hour.keeps_cheaper_than(self, other: Hour, units: [Unit]) -> Bool {
 
 spec fn Hour.has_tripped(self, unit: Unit) -> Bool { @run_of(unit.generator).unit.is_tripped() }
 
-// Switching a repaired line back in changes every flow. It waits if that would trip a generator.
+// Switching a repaired line back in changes every flow. It waits if the cheapest generator that
+// this makes a difference to would trip.
 fn run_with_repairs(
   grid: Grid,
   before: GridState,
@@ -220,14 +221,21 @@ fn run_with_repairs(
   if all_in.trips() == 0 or waiting.is_empty() { return all_in }
 
   var hour = run_without(grid, before, broken + waiting, units, conditions)
-  if not all_in.trips_any_kept_by(hour) { return all_in }
 
   // One line can make room for another, so each time that one comes back, the rest are tried again.
   var next = 0
   while next < waiting.size {
+    invariant every line in hour.lines_out { broken.has(line) or waiting.has(line) }
+    invariant every line in waiting[..next] {
+      hour.keeps_cheaper_than(
+        run_without(grid, before, hour.lines_out.filter(it => it != line), units, conditions),
+        units,
+      )
+    }
+
     others = hour.lines_out.filter(line => line != waiting[next])
     trial = run_without(grid, before, others, units, conditions)
-    if trial.trips_any_kept_by(hour) {
+    if trial.trips_cheaper_than(hour, units) {
       next += 1
     } else {
       hour = trial
@@ -236,7 +244,9 @@ fn run_with_repairs(
     }
   }
 
-  hour
+  // Lines that would each have to wait may still return together. This comes last, or one line's
+  // benefit could cover for another that trips a generator needlessly.
+  if all_in.trips_cheaper_than(hour, units) { hour } else { all_in }
 }
 
 fn run_without(
@@ -247,7 +257,7 @@ fn run_without(
   conditions: Conditions,
 ) -> Hour {
   proved require are_lined_up(units, grid, conditions), conditions.demand.size == grid.towns.size
-  claim result.is_run_with(grid, before, units, conditions)
+  claim result.is_run_with(grid, before, units, conditions) and result.lines_out == lines_out
 
   network = Network(grid, lines_out)
   var islands = List<Balance>()
@@ -292,12 +302,16 @@ fn Hour.trips(self) -> Int {
   @islands.sum(island => island.runs.count(it => it.unit.fault == :tripped))
 }
 
-fn Hour.trips_any_kept_by(self, other: Hour) -> Bool {
-  @islands.any(
-    island => island.runs.any(
-      it => it.unit.fault == :tripped and other.run_of(it.unit.generator).unit.fault != :tripped
-    )
-  )
+// Whether the first of `units` that only one of the two hours trips is tripped by this one.
+fn Hour.trips_cheaper_than(self, other: Hour, units: [Unit]) -> Bool {
+  claim result == other.keeps_cheaper_than(self, units)
+
+  for unit in units {
+    is_tripped = @run_of(unit.generator).unit.fault == :tripped
+    if is_tripped != (other.run_of(unit.generator).unit.fault == :tripped) { return is_tripped }
+  }
+
+  false
 }
 
 pub fn Hour.island_of(self, town: Size) -> read Balance {

@@ -1,4 +1,4 @@
-import random
+import random { Rng }
 import ./grid { Line, Town }
 import ./map { league_grid }
 import ./samples { generator_at, random_grid, triangle }
@@ -55,6 +55,32 @@ test "a repaired line doesn't wait for another that has to" {
   expect done.supply_of(3).unserved == 0 and done.lines_out == [1]
 }
 
+// The pair, and a cheaper generator in town d, which trips unless the line c-d is in.
+fn with_stranded_generator() -> (Grid, GridState, Conditions) {
+  var spur = copy pair, before = running_at(211, 89, lines_out: [1, 3])
+  spur.towns.push(Town { name: "d", peak_demand: 50 })
+  spur.lines.push(Line { name: "c-d", from: "c", to: "d", susceptance: 1, limit: 100 })
+  spur.stations.push("d")
+  spur.generators.push(generator_at("d", ramp: 60))
+  before.machines.push(:warm(120))
+  (spur, before, Conditions { ..conditions(), demand: [0, 0, 300, 50], offers: [10, 90, 5] })
+}
+
+test "a line that would trip a generator doesn't return with one that saves a cheaper one" {
+  (spur, before, given) = with_stranded_generator()
+  done = run(spur, before, given)
+  expect done.lines_out == [1] and done.trips() == 0
+}
+
+test "two lines that would each trip a generator return together" {
+  (spur, before, given) = with_stranded_generator()
+  var doubled = spur
+  doubled.lines.push(Line { ..doubled.lines[1], name: "a-c again" })
+  done =
+    run(doubled, GridState { ..before, lines_out: [1, 4] }, Conditions { ..given, broken: ["c-d"] })
+  expect done.lines_out == [3] and trips_in(done, doubled) == [true, false, false]
+}
+
 test "equal offers can be taken in either order" {
   tied = Conditions { ..conditions(), offers: [10, 10] }
   expect next(running_at(60, 240), tied) == running_at(120, 180)
@@ -94,10 +120,21 @@ fn trips_without(lines: [Size], grid: Grid, before: GridState, given: Conditions
   trips_in(run_without(grid, before, lines, merit_order(grid, before, given), given), grid)
 }
 
+// The league's grid, with each line either very weak or very strong. A weak one that returns can
+// draw more power than it can carry, which the real lines hardly ever do.
+fn uneven_grid(edit rng: Rng) -> Grid {
+  var grid = copy league_grid
+  for edit line in grid.lines {
+    line.limit = if rng.chance(0.4) { 50 } else { 1000 }
+  }
+
+  grid
+}
+
 // A drawn day hardly ever has a line that waits, so here half of the lines change every six hours.
 test "a repaired line waits, or trips a generator, only to keep a cheaper one on" (seed: u64) {
   var rng = random.new(seed)
-  for grid in [random_grid(edit rng), league_grid] {
+  for grid in [random_grid(edit rng), league_grid, uneven_grid(edit rng)] {
     var state = GridState.cold(grid)
     for _ in 0..20 {
       broken = List.filled_by(grid.lines.size, line => Size(line)).filter(_ => rng.chance(0.4))
