@@ -1056,6 +1056,61 @@ test "a shift may delete its account at once, but a trainer ends their leagues f
   })
 }
 
+// Alder's offers in the first hour of the statement at that path.
+fn first_offers(reply: Reply, statement: Str) -> List<Price?> {
+  json.decode<Statement>(reply.json_at(statement)).entries[..3].map(it => it.offer)
+}
+
+fn Game.run_for_alder_offers(self) -> List<Price?> {
+  expect @run(1).status() == 200
+  first_offers(@trainer.get("{@path}/days/1/statements"), "statements.0")
+}
+
+type NextRequest = run | rehearsal | standings | plan | seating
+
+test "a deleted account's station is the house's in the very next request" with scenarios {
+  next = each(NextRequest.all)
+  with_server(() => {
+    game = new_game()
+    (bob, house_plan) = (sign_up("bob"), game.trainer.get(game.alder_plan()).body)
+    expect game.ann.put(game.alder_plan(), coal_plan(1, price: 55)).status() == 200
+    expect game.ann.delete("/me").status() == 204
+    match next {
+      :run => expect game.run_for_alder_offers() == [40, 65, 90]
+      :rehearsal => {
+        tried = game.rehearse_as(game.trainer, "alder", `{"day":1}`)
+        expect first_offers(tried, "statement") == [40, 65, 90]
+      }
+      :standings => expect not game.trainer.get(game.path).contains(`"ann"`)
+      :plan => expect game.trainer.get(game.alder_plan()).body == house_plan
+      :seating => {
+        expect game.seat("alder", "bob").status() == 200
+        expect bob.put(game.alder_plan(), coal_plan(1)).status() == 200
+        wait(1m)
+        expect bob.get(game.alder_plan()).body == coal_plan(1)
+      }
+    }
+  })
+}
+
+test "a deletion that's refused leaves the shift its station and its plan" with scenarios {
+  trains = each(true, false)
+  with_server(() => {
+    game = new_game()
+    expect game.ann.put(game.alder_plan(), coal_plan(1, price: 55)).status() == 200
+    if trains {
+      expect game.ann.post("/leagues", named("Summer")).status() == 201
+      expect refusal(game.ann.delete("/me")) == (409, "trains_leagues")
+    } else {
+      wait(1h)
+      expect game.ann.call("DELETE", "/me", `{"password":"a wrong guess"}`).status() == 403
+    }
+
+    expect game.ann.get(game.path).text_at("standings.0.shift") == "ann"
+    expect game.run_for_alder_offers() == [55, none, none]
+  })
+}
+
 test "an old session needs the password to delete the account" with scenarios {
   with_server(() => {
     ann = sign_up("ann")
