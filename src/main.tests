@@ -1047,7 +1047,6 @@ test "a shift may delete its account at once, but a trainer ends their leagues f
   with_server(() => {
     Game { path, trainer, ann, .. } = new_game()
     expect ann.delete("/me").status() == 204
-    wait(1m)
     expect not trainer.get(path).body.contains(`"ann"`)
 
     expect trainer.delete("/me").text_at("error") == "trains_leagues"
@@ -1090,6 +1089,72 @@ test "a deleted account's station is the house's in the very next request" with 
         expect bob.get(game.alder_plan()).body == coal_plan(1)
       }
     }
+  })
+}
+
+// What the trainer is told, without the names and the id that tell twin leagues apart.
+fn Game.ask(self, prefix: Str, next: NextRequest, day: Int) -> (Int, Text) {
+  reply = match next {
+    :run => @run(day)
+    :rehearsal => @rehearse_as(@trainer, "alder", json.object().put("day", day).finish())
+    :standings => @trainer.get(@path)
+    :plan => @trainer.get(@alder_plan())
+    :seating => @seat("alder", "{prefix}bob")
+  }
+
+  (reply.status(), reply.body.replace(prefix, "").replace(@path.trim_prefix("/leagues/"), ""))
+}
+
+test "deleting an account is just like leaving its station" (
+  price: Price,
+  requests: [NextRequest; 4],
+) with scenarios {
+  with_hourly_luck(() => {
+    told = ["left_", "deleted_"].map(prefix => {
+      game = new_game(prefix)
+      _ = sign_up("{prefix}bob")
+      expect game.ann.put(game.alder_plan(), coal_plan(1, price)).status() == 200
+      way_out = if prefix == "left_" { "{game.path}/stations/alder/shift" } else { "/me" }
+      expect game.ann.delete(way_out).status() == 204
+      List.filled_by(
+        4,
+        i => game.ask(prefix, requests[i], 1 + requests[..i].count(it => it is :run)),
+      )
+    })
+
+    expect told[0] == told[1]
+  })
+}
+
+test "whatever fails, an account and its plan go together" with scenarios {
+  set_time_limit(5m)
+  with_server(() => {
+    game = new_game()
+    expect game.ann.put(game.alder_plan(), coal_plan(1, price: 55)).status() == 200
+    deleted = simulate(() => game.ann.delete("/me"))
+    offers = game.run_for_alder_offers()
+    if game.ann.get("/leagues").status() == 401 {
+      expect offers == [40, 65, 90]
+    } else {
+      expect deleted.end is not :status(204) and offers == [55, none, none]
+    }
+  })
+}
+
+test "a plan or a seat that races its account's deletion doesn't outlast it" with scenarios {
+  set_time_limit(5m)
+  with_server(() => {
+    game = new_game()
+    other = "/leagues/{game.trainer.post("/leagues", named("Summer")).text_at("id")}"
+    replies = simulate(only: [], () => tasks.map_index(3, i => match i {
+      0 => game.ann.delete("/me")
+      1 => game.ann.put(game.alder_plan(), coal_plan(1, price: 55))
+      else => game.trainer.put("{other}/stations/alder/shift", named("ann"))
+    }))
+
+    expect replies[0].status() == 204
+    expect not game.trainer.get("/leagues").contains(`"ann"`)
+    expect game.run_for_alder_offers() == [40, 65, 90]
   })
 }
 

@@ -163,6 +163,16 @@ pub State is saved_state.Stored {
       tx.keeps_rule("a day that's run pays each station what its statement says", paid_once)
     proved require kept_paid_once
 
+    live_plans = leagues.all_changes(before.leagues, (id, old_row, new_row) => {
+      (some(was), some(now)) = (old_row, new_row) else return true
+      now.next_day == was.next_day or was.seats.all(seat => {
+        not before.plans.has((id, seat.station))
+          or (seat.shift is some(it) and tx.members.get(it.id) is not none)
+      })
+    })
+
+    tx.guard_rule("no day is run on a deleted account's plan", live_plans)
+
     stands_overnight = leagues.all_changes(before.leagues, (_, old_row, new_row) => {
       (some(was), some(now)) = (old_row, new_row) else return true
       now.next_day != was.next_day

@@ -99,6 +99,13 @@ test "earnings only move by the statements of the day that's run" {
   expect not is_allowed("tess", state => _ = state.leagues.update("0", it => it.next_day += 1))
 }
 
+// These tests' members have no accounts.
+test "no day is run on a deleted account's plan" {
+  var planned = sample()
+  planned.plans.put(("0", each("alder", "cedar")), Private("0", Plan { day: 1, offers: [] }))
+  expect not is_allowed_from(planned, "tess", state => run_day(edit state))
+}
+
 test "a league's generators and its outlook only change as a day is run" {
   expect not is_allowed("tess", state => _ = state.leagues.update("0", it => it.outlook = :hot))
   expect not is_allowed(
