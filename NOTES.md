@@ -28,6 +28,7 @@ None.
 14. Until a day is the next to be run, no shift can tell what outlook the trainer chose for it, or
     whether they chose at all.
 15. My generator never trips just so that a dearer one can stay on while a repaired line waits.
+16. Once my account is deleted, no day is run on my plan.
 
 ## Other rules
 - A generator is paid its own price, and not one price for the whole market.
@@ -86,6 +87,8 @@ None.
 - In a shortage, towns are cut in the grid's order, largest first, as far as the lines allow.
 - A season has 365 days. A trainer has at most 20 leagues, each with at most 200 breakdowns to come.
 - A trainer has to delete their leagues before their account.
+- From the moment that an account is deleted, its stations are the house's, just as if the shift had
+  left them. A refused deletion changes nothing.
 - A rehearsal with more than 200 what-ifs is 400. Real breakdowns don't count toward that.
 - Once the season is over, a rehearsal is refused as a plan is, with `too_late` or `no_such_day`.
 - A request's body is at most 64 KiB, or 128 KiB for a rehearsal.

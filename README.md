@@ -199,6 +199,7 @@ They trust each route to pass on its real caller, and a new GET needs a proof of
 **Checked at run time**
 - The limits of lines hold because every dispatch is checked in exact arithmetic before it's used.
 - A day in which a generator would trip with nothing broken fails, and saves nothing.
+- No day is run on the plan of a deleted account.
 - Only its trainer changes a league, though a shift may leave. Nobody has two roles in one, and the
   quotas on leagues and breakdowns hold.
 
@@ -220,6 +221,8 @@ They trust each route to pass on its real caller, and a new GET needs a proof of
 - The routes save, list and withdraw just the choices of outlook that the trainer asks for, and
   refuse what they should. A day with no choice is drawn at random.
 - The routes show the totals, and the generators as the last day left them.
+- Deleting an account gives its stations back to the house at once, even in a crash or a race, and a
+  refused deletion changes nothing.
 - Leagues are kept apart.
 - Days, earnings and chosen outlooks survive crashes, retries and races.
 

@@ -16,6 +16,8 @@ pub fn add_routes(edit router: http.Router<Text>) {
     group.write("DELETE /me", leave)
   })
 
+  // `leave` gives up a member's stations itself. This drops their stored replies, and finishes any
+  // deletion that an older release began.
   members.on_removed(edit router, database, State.remove_member)
 }
 
@@ -40,5 +42,12 @@ fn leave(caller: SignedIn<Text>, request: Request) -> Response {
   }
 
   password = account.password_if_sent(request)
-  members.delete_account(request, caller, password, database, password_grace: 600s)
+  members.confirm_caller(request, caller, password, database, grace: 600s)
+  database.write(request, caller, (state, tx) => {
+    tx.allow_when_full()
+    member_id = copy tx.user_id
+    state.remove_member(edit tx, member_id)
+    members.remove_account(edit tx, member_id, members.as_self(), database)
+    http.empty(204)
+  })
 }
