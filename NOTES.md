@@ -39,7 +39,7 @@ None.
 - An hour's cost is the sum of each generator's output times its offer. With the same generators on
   and lines in, no other whole outputs and cuts keep to every limit, serve as much, and cost less.
 - A day runs, or is rehearsed, in under a second. For that, the cheapest may be missed in one hour
-  of relief in 200 at most. On drawn days it was missed in 2 of 1,780,000, by 16 and 46 crowns.
+  of relief in 200 at most. On drawn days it was missed in 4 of 2,760,000, by 178 crowns at most.
 - A cut is the least that whole megawatts allow. If the search runs out of tries, it may be a
   megawatt or so more.
 - No generator is turned down so that a repaired line can return, even if the line waits for good.

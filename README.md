@@ -212,8 +212,11 @@ They trust each route to pass on its real caller, and a new GET needs a proof of
   done. Its search stops after 500 tries, so it could miss one.
 - Relief cuts as little as whole megawatts can, and then costs as little, even where several
   generators have to move at once. The same limit on tries means that it can miss the cheapest. On
-  120,000 drawn days, it did in 2 of 1,780,000 hours of relief, by 16 and 46 crowns, and it never
-  cut more than the least. That was measured against a separate search that ran to its end.
+  180,000 drawn days, it did in 4 of 2,760,000 hours of relief, by 1, 16, 46 and 178 crowns. In 12
+  more it took as cheap an answer that was further down the order, and it never cut more than the
+  least. That was measured against a separate search that ran to its end.
+- A day is run or rehearsed in under a second. A drawn one takes about 3 ms, and the slowest that a
+  search found takes about 200 ms.
 - The routes show the forecast that a day is then run on, run it with the standing plans and that
   day's breakdowns, and save and show what came of it.
 - A rehearsal is given the right plans, what-ifs, forecast and last hour's demand, shows the right

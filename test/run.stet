@@ -138,6 +138,39 @@ fn run_largest_rehearsal(trainer: web.Client, id: Str, grid: Grid, day: Int) {
   check_totals(tried.statement)
 }
 
+// The slowest first day that a search found. Its equal prices and its cuts use up the solver's
+// tries in most hours.
+fn time_slowest_rehearsal(trainer: web.Client, id: Str) {
+  offers = ["alder-coal", "alder-gas", "alder-jet", "birch-coal", "birch-gas", "cedar-jet"].map(
+    generator => Offer {
+      generator,
+      price: if generator == "alder-gas" { 32 } else { 66 },
+      from_hour: 0,
+      until_hour: 24,
+    }
+  )
+  body = json.encode(Rehearsal {
+    day: 1,
+    offers: offers[..3],
+    rivals: Map.of_pairs([
+      ("birch", copy offers[3..5]),
+      ("cedar", copy offers[5..]),
+      ("damson", []),
+    ]),
+    breakdowns: [Breakdown { equipment: "alder-jet", from_hour: 0, until_hour: 1 }],
+    demand_percent: 94,
+  })
+
+  // A busy machine may hold up one try.
+  for _ in 0..3 {
+    began = Clock.monotonic()
+    _ = trainer.post_json<Rehearsed>("/leagues/{id}/stations/alder/rehearsal", body)
+    if Clock.monotonic() - began < 1s { return }
+  }
+
+  panic("a rehearsal takes a second or more")
+}
+
 fn check_totals(statement: Statement) {
   if statement.totals.sum(it => it.earnings) != statement.earnings {
     panic("the totals don't match their statement")
@@ -204,6 +237,7 @@ fn main() {
   trainer = sign_up("tess")
   grid = trainer.get_json<Grid>("/grid")
   id = trainer.post_json<Created>("/leagues", `{"name":"Winter"}`).id
+  time_slowest_rehearsal(trainer, id)
   submit_longest_plan(trainer, id, grid)
   add_most_breakdowns(trainer, id, grid)
   chosen = choose_every_outlook(trainer, id)
