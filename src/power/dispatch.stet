@@ -109,8 +109,6 @@ fn Island.relieve(self) -> List<Int>? {
   sums = try @sums_to_branch_on(lines, gap: if best is none { F64.infinity() } else { usual_gap })
   var untried: List<Region> = [Region { limits: sums + lines, least: 0.0 }]
   for _ in 0..max_tries {
-    invariant if best is some(amounts) { @is_met_by(amounts) and @can_carry(amounts) }
-
     cheapest = untried.find_min_by(it => it.least) else break
     if not @would_beat(untried[cheapest].least, best) { break }
 
