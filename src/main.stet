@@ -36,8 +36,8 @@ fn add_routes(edit router: http.Router<Text>) {
   add_play_routes(edit router)
 }
 
-// A new route goes here, where the test of secrets in main.tests will find it. A GET also needs a
-// proof in privacy.stet.
+// A new route goes here, where the tests of secrets in privacy.tests will find it. A GET also needs
+// a proof in privacy.stet.
 fn add_play_routes(edit router: http.Router<Text>) {
   accounts.add_routes(edit router)
   league_routes.add_routes(edit router)
