@@ -1,7 +1,7 @@
 import json
 import tasks
-import server/scenarios { Reply, wait }
-import ./game { Game, coal_plan, named, new_game, refusal, sign_up }
+import server/scenarios { Reply, TestClient, wait }
+import ./game { Game, coal_plan, named, new_game, on_day, refusal, sign_up }
 import ./main { with_hourly_luck, with_server }
 import ./power/grid { Price }
 import ./power/statement { Statement }
@@ -41,7 +41,7 @@ test "a deleted account's station is the house's in the very next request" with 
     match next {
       :run => expect game.run_for_alder_offers() == [40, 65, 90]
       :rehearsal => {
-        tried = game.rehearse_as(game.trainer, "alder", `{"day":1}`)
+        tried = game.rehearse_as(game.trainer, "alder", on_day(1))
         expect first_offers(tried, "statement") == [40, 65, 90]
       }
       :standings => expect not game.trainer.get(game.path).contains(`"ann"`)
@@ -60,7 +60,7 @@ test "a deleted account's station is the house's in the very next request" with 
 fn Game.ask(self, prefix: Str, next: NextRequest, day: Int) -> (Int, Text) {
   reply = match next {
     :run => @run(day)
-    :rehearsal => @rehearse_as(@trainer, "alder", json.object().put("day", day).finish())
+    :rehearsal => @rehearse_as(@trainer, "alder", on_day(day))
     :standings => @trainer.get(@path)
     :plan => @trainer.get(@alder_plan())
     :seating => @seat("alder", "{prefix}bob")
@@ -122,6 +122,10 @@ test "a plan or a seat that races its account's deletion doesn't outlast it" wit
   })
 }
 
+fn leave_with(member: TestClient, password: Str) -> Reply {
+  member.call("DELETE", "/me", json.object().put("password", password).finish())
+}
+
 test "a deletion that's refused leaves the shift its station and its plan" with scenarios {
   trains = each(true, false)
   with_server(() => {
@@ -132,7 +136,7 @@ test "a deletion that's refused leaves the shift its station and its plan" with 
       expect refusal(game.ann.delete("/me")) == (409, "trains_leagues")
     } else {
       wait(1h)
-      expect game.ann.call("DELETE", "/me", `{"password":"a wrong guess"}`).status() == 403
+      expect leave_with(game.ann, "a wrong guess").status() == 403
     }
 
     expect game.ann.get(game.path).text_at("standings.0.shift") == "ann"
@@ -145,6 +149,6 @@ test "an old session needs the password to delete the account" with scenarios {
     ann = sign_up("ann")
     wait(24h)
     expect ann.delete("/me").status() == 403
-    expect ann.call("DELETE", "/me", `{"password":"ann password"}`).status() == 204
+    expect leave_with(ann, "ann password").status() == 204
   })
 }

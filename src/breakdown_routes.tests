@@ -1,5 +1,5 @@
 import server/scenarios
-import ./game { new_game }
+import ./game { all_day, new_game }
 import ./main { with_server }
 
 test "a breakdown happens on its own day, unless it's withdrawn" with scenarios {
@@ -30,7 +30,7 @@ test "a breakdown needs the trainer, real equipment and a day that's to come" wi
     expect game.break_down(1, "alder-coal").text_at("error") == "too_late"
     expect game.break_down(366, "alder-coal").text_at("error") == "no_such_day"
     expect game.break_down(2, "alder").text_at("error") == "no_such_equipment"
-    sabotage = game.bo.post("{game.path}/days/2/breakdowns", `{"equipment":"alder-coal"}`)
+    sabotage = game.bo.post("{game.path}/days/2/breakdowns", all_day("alder-coal"))
     expect sabotage.status() == 403 and game.bo.get("{game.path}/breakdowns").status() == 403
   })
 }

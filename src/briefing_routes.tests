@@ -1,5 +1,5 @@
 import server/scenarios { Reply, anonymous }
-import ./game { late_coal_plan, new_game, sign_up }
+import ./game { coal_plan, new_game, sign_up }
 import ./main { with_server }
 
 test "anyone can read the grid" with scenarios {
@@ -40,7 +40,7 @@ test "the generators are shown as the next day will find them" with scenarios {
   (from_hour, coal, hours_left) = each((20, "warming", 4), (17, "warming", 1), (16, "warm", 0))
   with_server(() => {
     game = new_game()
-    expect game.ann.put(game.alder_plan(), late_coal_plan(from_hour)).status() == 200
+    expect game.ann.put(game.alder_plan(), coal_plan(1, from_hour: from_hour)).status() == 200
     expect game.run(1).status() == 200
 
     tonight = game.bo.get("{game.path}/generators")

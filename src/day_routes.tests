@@ -1,6 +1,6 @@
 import tasks
 import server/scenarios { kill, start }
-import ./game { Game, coal_plan, figures, late_coal_plan, new_game }
+import ./game { Game, coal_plan, figures, new_game }
 import ./main { with_server }
 
 fn Game.alder_total(self) -> Int {
@@ -80,7 +80,7 @@ test "a shift sees its own statement, and the trainer sees them all" with scenar
 test "a statement has totals for each of the station's generators" with scenarios {
   with_server(() => {
     game = new_game()
-    expect game.ann.put(game.alder_plan(), late_coal_plan(20)).status() == 200
+    expect game.ann.put(game.alder_plan(), coal_plan(1, from_hour: 20)).status() == 200
     expect game.run(1).status() == 200
 
     own = game.alder_statement(1)

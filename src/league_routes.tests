@@ -6,9 +6,9 @@ import ./main { with_server }
 test "a member founds a league, which needs a name" with scenarios {
   with_server(() => {
     tess = sign_up("tess")
-    expect tess.post("/leagues", `{"name":"Winter"}`).text_at("name") == "Winter"
-    expect tess.post("/leagues", `{"name":" "}`).status() == 400
-    expect anonymous().post("/leagues", `{"name":"Winter"}`).status() == 401
+    expect tess.post("/leagues", named("Winter")).text_at("name") == "Winter"
+    expect tess.post("/leagues", named(" ")).status() == 400
+    expect anonymous().post("/leagues", named("Winter")).status() == 401
   })
 }
 

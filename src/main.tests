@@ -55,7 +55,7 @@ fn set_up_customer(name: Str) -> Customer {
   expect game.break_down(3, "alder-coal").status() == 201
   expect game.choose(30, "hot").status() == 200 and game.withdraw(30).status() == 204
   expect game.choose(30, "cold").status() == 200
-  expect game.rehearse(full_rehearsal).status() == 200
+  expect game.rehearse(full_rehearsal()).status() == 200
   spare = sign_up("{name}cy")
   expect game.seat("cedar", "{name}cy").status() == 200
   Customer {

@@ -1,6 +1,6 @@
 import tasks
 import server/scenarios { kill, start }
-import ./game { named, new_game, refusal, sign_up }
+import ./game { choice_of, named, new_game, on_day, refusal, sign_up }
 import ./main { with_server }
 
 test "a chosen outlook is in its day's forecast, rehearsals and real demand" with scenarios {
@@ -16,7 +16,7 @@ test "a chosen outlook is in its day's forecast, rehearsals and real demand" wit
     second = game.forecast()
     expect second.int_at("day") == 2 and second.text_at("outlook") == "cold"
     expect second.int_at("total.0") == 558 and second.int_at("total.18") == 1177
-    expect game.rehearse(`{"day":2}`).int_at("hours.18.demand") == 1177
+    expect game.rehearse(on_day(2)).int_at("hours.18.demand") == 1177
 
     expect game.run(2).status() == 200
     expect 1059 <= game.ann.get("{game.path}/days/2").int_at("hours.18.demand") <= 1295
@@ -91,7 +91,7 @@ test "only the trainer lists, chooses or withdraws outlooks" with scenarios {
     for (client, status) in [(game.ann, 403), (sign_up("cy"), 404)] {
       expect client.get("{game.path}/outlooks").status() == status
       for day in [0, 1, 3, 4] {
-        expect client.put(game.outlook_path(day), `{"outlook":"hot"}`).status() == status
+        expect client.put(game.outlook_path(day), choice_of("hot")).status() == status
         expect client.delete(game.outlook_path(day)).status() == status
       }
     }
@@ -104,7 +104,7 @@ test "a choice needs a real outlook, and a day of the season that's to come" wit
   with_server(() => {
     game = new_game()
     expect game.choose(3, "stormy").status() == 400
-    expect game.trainer.put(game.outlook_path(3), `{}`).status() == 400
+    expect game.trainer.put(game.outlook_path(3), json.object().finish()).status() == 400
     for day in [-1, 0, 366, Int.max_value()] {
       expect refusal(game.choose(day, "cold")) == (400, "no_such_day")
       expect refusal(game.withdraw(day)) == (400, "no_such_day")

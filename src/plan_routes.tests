@@ -1,5 +1,6 @@
+import json { Writer }
 import server/scenarios
-import ./game { coal_plan, new_game }
+import ./game { coal_plan, new_game, on_day }
 import ./main { with_server }
 
 test "a shift reads the forecast, and replaces the house's plan with its own" with scenarios {
@@ -18,21 +19,34 @@ test "a shift reads the forecast, and replaces the house's plan with its own" wi
   })
 }
 
+// These offers can be wrong in ways that an Offer can't.
+fn offer_of(generator: Str) -> Writer { json.object().put("generator", generator) }
+
+fn plan_of(take offer: Writer) -> Text { on_day(1).put("offers", [offer.finish_raw()]).finish() }
+
+test "an offer that leaves out its hours is for the whole day" with scenarios {
+  with_server(() => {
+    game = new_game()
+    plan = plan_of(offer_of("alder-coal").put("price", 30))
+    expect game.ann.put(game.alder_plan(), plan).body == coal_plan(1)
+  })
+}
+
 test "a plan is refused if it's wrong, or isn't the caller's to make" with scenarios {
   with_server(() => {
     game = new_game()
     expect game.bo.put(game.alder_plan(), coal_plan(1)).status() == 403
     expect game.trainer.put(game.alder_plan(), coal_plan(1)).status() == 403
     expect game.ann.put(game.alder_plan(), coal_plan(2)).text_at("error") == "too_early"
-    for (good, bad) in [
-      ("alder", "birch"),
-      (":30", ":121"),
-      (":30", ":-1"),
-      (":30", ":30.5"),
-      (":24", ":25"),
-      (`:0,"until_hour":24`, `:9,"until_hour":9`),
+    for bad in [
+      offer_of("birch-coal").put("price", 30),
+      offer_of("alder-coal").put("price", 121),
+      offer_of("alder-coal").put("price", -1),
+      offer_of("alder-coal").put("price", 30.5),
+      offer_of("alder-coal").put("price", 30).put("until_hour", 25),
+      offer_of("alder-coal").put("price", 30).put("from_hour", 9).put("until_hour", 9),
     ] {
-      expect game.ann.put(game.alder_plan(), coal_plan(1).replace(good, bad)).status() == 400
+      expect game.ann.put(game.alder_plan(), plan_of(bad)).status() == 400
     }
   })
 }

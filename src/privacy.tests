@@ -1,8 +1,7 @@
 // Tests that no route gives a secret away. Unlike the proofs, these cover the writes too.
-import json
 import server/scenarios { anonymous, wait }
 import server/two_worlds
-import ./game { Game, coal_plan, new_game }
+import ./game { Game, all_day, choice_of, coal_plan, new_game, on_day }
 import ./main { with_hourly_luck, with_server, without_briefing }
 
 test "a rival can't tell what Ann is charging, or what's going to break" with scenarios {
@@ -20,7 +19,7 @@ test "a rival can't tell what Ann is charging, or what's going to break" with sc
     )
 
     for outsider in [game.bo, anonymous()] {
-      _ = outsider.post("{game.path}/days/1/breakdowns", `{"equipment":"birch-coal"}`)
+      _ = outsider.post("{game.path}/days/1/breakdowns", all_day("birch-coal"))
     }
   })
 }
@@ -31,7 +30,7 @@ test "a shift can't tell whether a later day's outlook was chosen" with scenario
     game = new_game()
     outsiders = [game.ann, anonymous()]
     _ = worlds.secretly(owner: game.trainer, outsiders, () => game.choose(2, "cold"))
-    _ = game.ann.put(game.outlook_path(2), `{"outlook":"cold"}`)
+    _ = game.ann.put(game.outlook_path(2), choice_of("cold"))
     _ = game.ann.delete(game.outlook_path(2))
   })
 }
@@ -54,8 +53,7 @@ test "the generators give no secret away" with scenarios { check_keeps_secrets("
 fn Game.run_and_read(self, day: Int) -> List<Text> {
   expect @run(day).status() == 200
   pages = ["forecast", "generators", "outlooks", "days/{day}", "days/{day}/statements"]
-  pages.map(page => @ann.get("{@path}/{page}").body)
-    + [@rehearse(json.object().put("day", day + 1).finish()).body]
+  pages.map(page => @ann.get("{@path}/{page}").body) + [@rehearse(on_day(day + 1)).body]
 }
 
 test "until a chosen day is next, the days go just as they would have" with scenarios {

@@ -1,7 +1,10 @@
+import json { Writer }
 import random
 import tasks
 import server/scenarios { Reply, TestClient, set_disk_fault }
-import ./game { Game, coal_plan, figures, full_rehearsal, late_coal_plan, new_game, sign_up }
+import ./game {
+  Game, alder_coal, all_day, coal_plan, figures, full_rehearsal, new_game, on_day, refusal, sign_up,
+}
 import ./league { Person }
 import ./main { with_server }
 import ./power/day { Day }
@@ -9,6 +12,11 @@ import ./power/grid { Megawatts }
 import ./power/hour { GridState }
 import ./power/samples { league_days }
 import ./results { run_day }
+
+// A rehearsal that only offers alder's coal.
+fn with_coal(day: Int) -> Writer { on_day(day).put("offers", [alder_coal]) }
+
+const no_offers = List<Offer>()
 
 fn coal_totals(rehearsed: Reply) -> (List<Int>, Text) {
   (figures(rehearsed, "statement.totals.0"), rehearsed.json_at("statement.totals.0.turned_down"))
@@ -19,7 +27,7 @@ fn coal_entry(hour: Int) -> Text { "statement.entries.{hour * 3}" }
 test "a shift rehearses a plan, and nothing is submitted or paid" with scenarios {
   with_server(() => {
     game = new_game()
-    tried = game.rehearse(`{"day":1,"offers":[COAL]}`)
+    tried = game.rehearse(with_coal(1))
     expect tried.status() == 200 and tried.int_at("day") == 1
     expect tried.int_at("hours.0.demand") == 518 and tried.int_at("hours.18.demand") == 1000
     expect coal_totals(tried) == ([3840, 0, 115_200, 98_400, 16_800], `{}`)
@@ -38,7 +46,7 @@ test "a shift rehearses a plan, and nothing is submitted or paid" with scenarios
 
 test "a rehearsal shows what it costs to offer the coal from hour 6" with scenarios {
   with_server(() => {
-    tried = new_game().rehearse(late_coal_plan(6))
+    tried = new_game().rehearse(on_day(1).put("offers", [Offer { ..alder_coal, from_hour: 6 }]))
     expect [0, 1, 2, 3, 14].map(hour => tried.int_at("{coal_entry(hour)}.output"))
       == [128, 96, 64, 32, 32]
     for hour in 6..=13 {
@@ -52,8 +60,8 @@ test "a rehearsal shows what it costs to offer the coal from hour 6" with scenar
 test "a what-if breaks a generator in the rehearsal alone" with scenarios {
   with_server(() => {
     game = new_game()
-    what_if = `{"equipment":"alder-coal","from_hour":10,"until_hour":12}`
-    tried = game.rehearse(`{"day":1,"offers":[COAL],"breakdowns":[` + what_if + `]}`)
+    what_if = Breakdown { equipment: "alder-coal", from_hour: 10, until_hour: 12 }
+    tried = game.rehearse(with_coal(1).put("breakdowns", [what_if]))
     expect coal_totals(tried) == ([1920, 1, 57_600, 64_200, -6600], `{"breakdown":160}`)
     expect game.trainer.get("{game.path}/breakdowns").int_at("breakdowns.size") == 0
   })
@@ -61,16 +69,17 @@ test "a what-if breaks a generator in the rehearsal alone" with scenarios {
 
 test "a rehearsal can have less demand than the forecast" with scenarios {
   with_server(() => {
-    tried = new_game().rehearse(`{"day":1,"offers":[COAL],"demand_percent":90}`)
+    tried = new_game().rehearse(with_coal(1).put("demand_percent", 90))
     expect tried.int_at("hours.0.demand") == 466 and tried.int_at("{coal_entry(0)}.output") == 145
     expect coal_totals(tried) == ([3825, 0, 114_750, 98_100, 16_650], `{"lower_demand":15}`)
   })
 }
 
+const idle_rivals = Map.of(["birch", "cedar", "damson"], it => (copy it, no_offers))
+
 test "a rehearsal follows the guesses at its rivals' plans" with scenarios {
   with_server(() => {
-    body = `{"day":1,"offers":[COAL],"rivals":{"birch":[],"cedar":[],"damson":[]}}`
-    tried = new_game().rehearse(body)
+    tried = new_game().rehearse(with_coal(1).put("rivals", idle_rivals))
     expect tried.int_at("hours.0.unserved") == 37
     expect tried.int_at("hours.18.generated") == 160 and tried.int_at("hours.18.unserved") == 840
     expect coal_totals(tried) == ([3840, 0, 115_200, 98_400, 16_800], `{}`)
@@ -81,13 +90,14 @@ test "without offers, a rehearsal has the standing plan, or else the house's" wi
   with_server(() => {
     game = new_game()
     offer = "{coal_entry(0)}.offer"
-    expect game.rehearse(`{"day":1}`).int_at(offer) == 40
+    expect game.rehearse(on_day(1)).int_at(offer) == 40
 
     expect game.ann.put(game.alder_plan(), coal_plan(1, price: 25)).status() == 200
     expect game.run(1).status() == 200
-    expect game.rehearse(`{"day":2}`).int_at(offer) == 25
-    expect game.rehearse(`{"day":2,"offers":[COAL]}`).int_at(offer) == 30
-    expect game.rehearse(`{"day":2,"offers":[]}`).text_at("{coal_entry(0)}.status") == "stopping"
+    expect game.rehearse(on_day(2)).int_at(offer) == 25
+    expect game.rehearse(with_coal(2)).int_at(offer) == 30
+    expect game.rehearse(on_day(2).put("offers", no_offers)).text_at("{coal_entry(0)}.status")
+      == "stopping"
   })
 }
 
@@ -95,18 +105,18 @@ test "a rehearsal ignores rivals' real plans and real breakdowns, even for the t
     with scenarios {
   with_server(() => {
     game = new_game()
-    blind = game.rehearse(`{"day":1,"offers":[COAL]}`)
+    blind = game.rehearse(with_coal(1))
     expect blind.status() == 200
 
     free = ["coal", "gas", "jet"].map(kind => Offer { generator: "birch-{kind}", price: 0 })
-    birch_plan = json.object().put("day", 1).put("offers", free).finish()
+    birch_plan = on_day(1).put("offers", free).finish()
     expect game.ann.put(game.alder_plan(), coal_plan(1)).status() == 200
     expect game.bo.put("{game.path}/stations/birch/plan", birch_plan).status() == 200
-    broken = game.trainer.post("{game.path}/days/1/breakdowns", `{"equipment":"alder-coal"}`)
+    broken = game.trainer.post("{game.path}/days/1/breakdowns", all_day("alder-coal"))
     expect broken.status() == 201
 
     for client in [game.ann, game.trainer] {
-      expect game.rehearse_as(client, "alder", `{"day":1}`).body == blind.body
+      expect game.rehearse_as(client, "alder", on_day(1)).body == blind.body
     }
   })
 }
@@ -114,7 +124,7 @@ test "a rehearsal ignores rivals' real plans and real breakdowns, even for the t
 fn Game.seen_by(self, client: TestClient) -> List<Text> {
   pages = ["", "/forecast", "/generators", "/breakdowns", "/stations/alder/plan", "/days/2"]
   pages.map(page => client.get("{@path}{page}").body)
-    + [@rehearse_as(client, "birch", `{"day":2}`).body]
+    + [@rehearse_as(client, "birch", on_day(2)).body]
 }
 
 test "a rehearsal needs no room on the disk, and changes nothing that others see" with scenarios {
@@ -124,7 +134,7 @@ test "a rehearsal needs no room on the disk, and changes nothing that others see
     before = (game.seen_by(game.bo), game.seen_by(game.trainer))
 
     set_disk_fault(:full)
-    expect game.rehearse(full_rehearsal).status() == 200
+    expect game.rehearse(full_rehearsal()).status() == 200
     expect (game.seen_by(game.bo), game.seen_by(game.trainer)) == before
     expect game.ann.put(game.alder_plan(), coal_plan(2)).status() == 507
   })
@@ -135,17 +145,15 @@ fn offers_of(today: Day, station: Str) -> List<Offer> {
 }
 
 // A station's rehearsal, if it guesses all of the day's plans and breakdowns.
-pub fn right_guess(today: Day, station: Str, demand_percent: Int) -> Text {
+pub fn right_guess(today: Day, station: Str, demand_percent: Int) -> Writer {
   rivals =
     Map.of(league_grid.stations.filter(it => it != station), it => (copy it, offers_of(today, it)))
 
-  json.object()
-    .put("day", today.number)
+  on_day(today.number)
     .put("offers", offers_of(today, station))
     .put("rivals", rivals)
     .put("breakdowns", today.breakdowns)
     .put("demand_percent", demand_percent)
-    .finish()
 }
 
 // Checks that they're what the day comes to from `grid_state`, with the demand that the hours show.
@@ -188,12 +196,12 @@ test "rehearsals of drawn days only differ from the real ones by their demand" (
 
       day_path = "{game.path}/days/{today.number}"
       for i, station in league_grid.stations {
-        plan = json.object().put("day", today.number).put("offers", offers_of(today, station))
+        plan = on_day(today.number).put("offers", offers_of(today, station))
         expect shifts[i].put("{game.path}/stations/{station}/plan", plan.finish()).status() == 200
       }
 
-      for it in today.breakdowns {
-        expect game.trainer.post("{day_path}/breakdowns", json.encode(it)).status() == 201
+      for Breakdown { equipment, from_hour, until_hour } in today.breakdowns {
+        expect game.break_down(today.number, equipment, from_hour, until_hour).status() == 201
       }
 
       expect game.run(today.number).status() == 200
@@ -207,9 +215,9 @@ test "a rehearsal that races the real day is of the night before, or is too late
   set_time_limit(5m)
   with_server(() => {
     game = new_game()
-    alone = game.rehearse(`{"day":1}`)
+    alone = game.rehearse(on_day(1))
     replies = simulate(only: [], () => tasks.map_index(2, i => {
-      if i == 0 { game.run(1) } else { game.rehearse(`{"day":1}`) }
+      if i == 0 { game.run(1) } else { game.rehearse(on_day(1)) }
     }))
 
     expect replies[0].status() == 200
@@ -221,49 +229,50 @@ test "only a station's shift or the trainer rehearses it" with scenarios {
   with_server(() => {
     game = new_game()
     stranger = sign_up("cy")
-    for body in [`{"day":1}`, `{"day":1,"offers":[COAL]}`, `{"day":2}`] {
+    for body in [on_day(1), with_coal(1), on_day(2)] {
       expect game.rehearse_as(game.bo, "alder", body).status() == 403
       expect game.rehearse_as(stranger, "alder", body).status() == 404
       expect game.rehearse_as(game.trainer, "elm", body).status() == 404
     }
 
-    unseated = game.rehearse_as(game.trainer, "cedar", `{"day":1}`)
+    unseated = game.rehearse_as(game.trainer, "cedar", on_day(1))
     expect unseated.text_at("statement.station") == "cedar"
   })
 }
 
-fn with_what_ifs(count: Size) -> Text {
-  what_ifs = List.filled(count, Breakdown { equipment: "alder-jet" })
-  json.object().put("day", 1).put("breakdowns", what_ifs).finish()
+fn with_what_ifs(count: Size, equipment: Str = "alder-jet") -> Writer {
+  on_day(1).put("breakdowns", List.filled(count, Breakdown { equipment }))
+}
+
+fn with_guess(rival: Str, offers: [Offer]) -> Writer {
+  on_day(1).object("rivals", json.object().put(rival, offers))
 }
 
 test "a rehearsal is refused if any part of it is wrong" with scenarios {
   with_server(() => {
     game = new_game()
+    birch_gas = Offer { generator: "birch-gas", price: 0 }
     for (body, status, code) in [
-      (`{"day":2}`, 409, "too_early"),
-      (`{"day":0}`, 400, "no_such_day"),
-      (`{"day":1,"rivals":{"alder":[]}}`, 400, "wrong_station"),
-      (`{"day":1,"rivals":{"elm":[]}}`, 400, "wrong_station"),
-      (`{"day":1,"rivals":{"birch":[COAL]}}`, 400, "wrong_generator"),
-      (`{"day":1,"offers":[{"generator":"birch-gas","price":0}]}`, 400, "wrong_generator"),
-      (`{"day":1,"offers":[COAL,COAL]}`, 400, "overlap"),
-      (`{"day":1,"breakdowns":[{"equipment":"kingsbury-midvale"}]}`, 400, "no_such_equipment"),
+      (on_day(2), 409, "too_early"),
+      (on_day(0), 400, "no_such_day"),
+      (with_guess("alder", []), 400, "wrong_station"),
+      (with_guess("elm", []), 400, "wrong_station"),
+      (with_guess("birch", [alder_coal]), 400, "wrong_generator"),
+      (on_day(1).put("offers", [birch_gas]), 400, "wrong_generator"),
+      (on_day(1).put("offers", [alder_coal, alder_coal]), 400, "overlap"),
+      (with_what_ifs(1, "kingsbury-midvale"), 400, "no_such_equipment"),
     ] {
-      refused = game.rehearse(body)
-      expect refused.status() == status and refused.text_at("error") == code
+      expect refusal(game.rehearse(body)) == (status, code)
     }
 
     for (percent, status) in [(89, 400), (90, 200), (110, 200), (111, 400)] {
-      body = json.object().put("day", 1).put("demand_percent", percent).finish()
-      expect game.rehearse(body).status() == status
+      expect game.rehearse(on_day(1).put("demand_percent", percent)).status() == status
     }
 
     expect game.rehearse(with_what_ifs(200)).status() == 200
     expect game.rehearse(with_what_ifs(201)).status() == 400
 
     expect game.run(1).status() == 200
-    late = game.rehearse(`{"day":1}`)
-    expect late.status() == 409 and late.text_at("error") == "too_late"
+    expect refusal(game.rehearse(on_day(1))) == (409, "too_late")
   })
 }
