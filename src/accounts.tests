@@ -24,30 +24,44 @@ fn first_offers(reply: Reply, statement: Str) -> List<Price?> {
   json.decode<Statement>(reply.json_at(statement)).entries[..3].map(it => it.offer)
 }
 
-fn Game.run_for_alder_offers(self) -> List<Price?> {
-  expect @run(1).status() == 200
+fn Game.alder_offers(self) -> List<Price?> {
   first_offers(@trainer.get("{@path}/days/1/statements"), "statements.0")
 }
 
+fn Game.run_for_alder_offers(self) -> List<Price?> {
+  expect @run(1).status() == 200
+  @alder_offers()
+}
+
+// The trainer's requests that could show whether alder still has its shift.
 type NextRequest = run | rehearsal | standings | plan | seating
+
+fn Game.ask(self, next: NextRequest, day: Int = 1, prefix: Str = "") -> Reply {
+  match next {
+    :run => @run(day)
+    :rehearsal => @rehearse_as(@trainer, "alder", on_day(day))
+    :standings => @trainer.get(@path)
+    :plan => @trainer.get(@alder_plan())
+    :seating => @seat("alder", "{prefix}bob")
+  }
+}
 
 test "a deleted account's station is the house's in the very next request" with scenarios {
   next = each(NextRequest.all)
   with_server(() => {
     game = new_game()
-    (bob, house_plan) = (sign_up("bob"), game.trainer.get(game.alder_plan()).body)
+    (bob, house_plan) = (sign_up("bob"), game.ask(:plan).body)
     expect game.ann.put(game.alder_plan(), coal_plan(1, price: 55)).status() == 200
     expect game.ann.delete("/me").status() == 204
+
+    reply = game.ask(next)
+    expect reply.status() == 200
     match next {
-      :run => expect game.run_for_alder_offers() == [40, 65, 90]
-      :rehearsal => {
-        tried = game.rehearse_as(game.trainer, "alder", on_day(1))
-        expect first_offers(tried, "statement") == [40, 65, 90]
-      }
-      :standings => expect not game.trainer.get(game.path).contains(`"ann"`)
-      :plan => expect game.trainer.get(game.alder_plan()).body == house_plan
+      :run => expect game.alder_offers() == [40, 65, 90]
+      :rehearsal => expect first_offers(reply, "statement") == [40, 65, 90]
+      :standings => expect not reply.contains(`"ann"`)
+      :plan => expect reply.body == house_plan
       :seating => {
-        expect game.seat("alder", "bob").status() == 200
         expect bob.put(game.alder_plan(), coal_plan(1)).status() == 200
         wait(1m)
         expect bob.get(game.alder_plan()).body == coal_plan(1)
@@ -56,16 +70,8 @@ test "a deleted account's station is the house's in the very next request" with 
   })
 }
 
-// What the trainer is told, without the names and the id that tell twin leagues apart.
-fn Game.ask(self, prefix: Str, next: NextRequest, day: Int) -> (Int, Text) {
-  reply = match next {
-    :run => @run(day)
-    :rehearsal => @rehearse_as(@trainer, "alder", on_day(day))
-    :standings => @trainer.get(@path)
-    :plan => @trainer.get(@alder_plan())
-    :seating => @seat("alder", "{prefix}bob")
-  }
-
+// A reply's status and body, without the names and the id that tell twin leagues apart.
+fn Game.anonymize(self, reply: Reply, prefix: Str) -> (Int, Text) {
   (reply.status(), reply.body.replace(prefix, "").replace(@path.trim_prefix("/leagues/"), ""))
 }
 
@@ -80,10 +86,10 @@ test "deleting an account is just like leaving its station" (
       expect game.ann.put(game.alder_plan(), coal_plan(1, price)).status() == 200
       way_out = if prefix == "left_" { "{game.path}/stations/alder/shift" } else { "/me" }
       expect game.ann.delete(way_out).status() == 204
-      List.filled_by(
-        4,
-        i => game.ask(prefix, requests[i], 1 + requests[..i].count(it => it is :run)),
-      )
+      List.filled_by(4, i => {
+        day = 1 + requests[..i].count(it => it is :run)
+        game.anonymize(game.ask(requests[i], day, prefix), prefix)
+      })
     })
 
     expect told[0] == told[1]
