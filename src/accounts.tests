@@ -1,10 +1,27 @@
 import json
 import tasks
-import server/scenarios { Reply, TestClient, wait }
+import server/scenarios { Reply, TestClient, anonymous, as_user, wait }
 import ./game { Game, coal_plan, named, new_game, on_day, refusal, sign_up }
 import ./main { with_hourly_luck, with_server }
 import ./power/grid { Price }
 import ./power/statement { Statement }
+
+fn log_in_with(name: Str, password: Str) -> Reply {
+  anonymous().post("/login", json.object().put("name", name).put("password", password).finish())
+}
+
+test "logging out ends that session alone, and logging in needs the password" with scenarios {
+  with_server(() => {
+    first = new_game().trainer
+    token = log_in_with("tess", "tess password").text_at("token")
+    second = as_user("tess").with_header("authorization", "Bearer {token}")
+    expect second.get("/leagues").status() == 200
+
+    expect second.post("/logout", "").status() == 204
+    expect second.get("/leagues").status() == 401 and first.get("/leagues").status() == 200
+    expect refusal(log_in_with("tess", "a wrong guess")) == (401, "bad_password")
+  })
+}
 
 test "a shift may delete its account at once, but a trainer ends their leagues first"
     with scenarios {

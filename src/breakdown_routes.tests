@@ -1,5 +1,5 @@
 import server/scenarios
-import ./game { all_day, new_game }
+import ./game { all_day, new_game, on_day }
 import ./main { with_server }
 
 test "a breakdown happens on its own day, unless it's withdrawn" with scenarios {
@@ -32,5 +32,20 @@ test "a breakdown needs the trainer, real equipment and a day that's to come" wi
     expect game.break_down(2, "alder").text_at("error") == "no_such_equipment"
     sabotage = game.bo.post("{game.path}/days/2/breakdowns", all_day("alder-coal"))
     expect sabotage.status() == 403 and game.bo.get("{game.path}/breakdowns").status() == 403
+  })
+}
+
+test "a league has at most 200 breakdowns to come, which leave room for what-ifs" with scenarios {
+  with_server(() => {
+    game = new_game()
+    for _ in 0..200 { expect game.break_down(5, "alder-jet").status() == 201 }
+
+    refused = game.break_down(5, "alder-jet")
+    expect refused.status() == 409
+    expect refused.text_at("message") == "This league has too many breakdowns to come."
+
+    what_ifs = List.filled(200, Breakdown { equipment: "alder-jet" })
+    tried = game.rehearse_as(game.trainer, "alder", on_day(1).put("breakdowns", what_ifs))
+    expect tried.status() == 200
   })
 }

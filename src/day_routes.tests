@@ -1,17 +1,11 @@
 import tasks
 import server/scenarios { kill, start }
-import ./game { Game, coal_plan, figures, new_game }
+import ./game { Game, alder_standing, coal_plan, figures, new_game }
 import ./main { with_server }
 
 fn Game.alder_total(self) -> Int {
   league = @ann.get(@path)
-  for i in 0..4 {
-    if league.text_at("standings.{i}.station") == "alder" {
-      return league.int_at("standings.{i}.earnings")
-    }
-  }
-
-  panic("alder is in the standings")
+  league.int_at("{alder_standing(league)}.earnings")
 }
 
 test "a day is run from the plans, and a plan stands for the days after" with scenarios {

@@ -86,6 +86,13 @@ pub fn Game.run(self, day: Int) -> Reply { @trainer.post("{@path}/days/{day}/run
 
 pub fn Game.alder_statement(self, day: Int) -> Reply { @ann.get("{@path}/days/{day}/statements") }
 
+// The path of alder's place in the standings, which are in order of earnings.
+pub fn alder_standing(league: Reply) -> Text {
+  ["standings.0", "standings.1", "standings.2", "standings.3"].first_where(
+    it => league.text_at("{it}.station") == "alder"
+  ) else panic("alder is in the standings")
+}
+
 // A generator's output, starts, revenue, costs and earnings, from the totals at that path.
 pub fn figures(reply: Reply, totals: Str) -> List<Int> {
   ["output", "starts", "revenue", "costs", "earnings"].map(name => reply.int_at("{totals}.{name}"))

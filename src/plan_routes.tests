@@ -50,3 +50,14 @@ test "a plan is refused if it's wrong, or isn't the caller's to make" with scena
     }
   })
 }
+
+test "a plan's body is at most 64 KiB" with scenarios {
+  with_server(() => {
+    game = new_game()
+    plan = on_day(1).put("offers", List<Offer>()).finish()
+    expect game.ann.put(game.alder_plan(), plan.pad_end(65_536)).status() == 200
+
+    refused = game.ann.put(game.alder_plan(), plan.pad_end(65_537))
+    expect refused.status() == 413 and refused.text_at("error") == "too_large"
+  })
+}

@@ -67,6 +67,23 @@ test "a what-if breaks a generator in the rehearsal alone" with scenarios {
   })
 }
 
+test "what-ifs that overlap are listed once, in their own order" with scenarios {
+  with_server(() => {
+    game = new_game()
+    what_ifs = [
+      Breakdown { equipment: "damson-jet", from_hour: 2, until_hour: 6 },
+      Breakdown { equipment: "alder-jet", from_hour: 0, until_hour: 5 },
+      Breakdown { equipment: "damson-jet", from_hour: 4, until_hour: 8 },
+    ]
+    tried = game.rehearse_as(game.trainer, "damson", on_day(1).put("breakdowns", what_ifs))
+    expect [1, 4, 7, 8].map(hour => tried.json_at("hours.{hour}.broken"))
+      == [`["alder-jet"]`, `["damson-jet","alder-jet"]`, `["damson-jet"]`, `[]`]
+
+    expect tried.text_at("statement.totals.2.generator") == "damson-jet"
+    expect figures(tried, "statement.totals.2") == [0, 1, 0, 2000, -2000]
+  })
+}
+
 test "a rehearsal can have less demand than the forecast" with scenarios {
   with_server(() => {
     tried = new_game().rehearse(with_coal(1).put("demand_percent", 90))
@@ -83,6 +100,23 @@ test "a rehearsal follows the guesses at its rivals' plans" with scenarios {
     expect tried.int_at("hours.0.unserved") == 37
     expect tried.int_at("hours.18.generated") == 160 and tried.int_at("hours.18.unserved") == 840
     expect coal_totals(tried) == ([3840, 0, 115_200, 98_400, 16_800], `{}`)
+  })
+}
+
+test "a shortage cuts the largest towns first" with scenarios {
+  with_server(() => {
+    game = new_game()
+    tried = game.rehearse_as(game.trainer, "alder", with_coal(1).put("rivals", idle_rivals))
+    peak = json.decode<HourReport>(tried.json_at("hours.18"))
+    expect peak.cuts.map(it => (it.reason, it.mw)) == [(:shortage, 840)]
+    expect peak.towns.map(it => (it.town, it.unserved)) == [
+      ("kingsbury", 380),
+      ("southbay", 200),
+      ("eastport", 160),
+      ("midvale", 100),
+      ("northmoor", 0),
+      ("highfell", 0),
+    ]
   })
 }
 
@@ -274,5 +308,14 @@ test "a rehearsal is refused if any part of it is wrong" with scenarios {
 
     expect game.run(1).status() == 200
     expect refusal(game.rehearse(on_day(1))) == (409, "too_late")
+  })
+}
+
+test "a rehearsal's body is at most 128 KiB" with scenarios {
+  with_server(() => {
+    game = new_game()
+    (path, body) = ("{game.path}/stations/alder/rehearsal", on_day(1).finish())
+    expect game.ann.post(path, body.pad_end(131_072)).status() == 200
+    expect refusal(game.ann.post(path, body.pad_end(131_073))) == (413, "too_large")
   })
 }
