@@ -1,5 +1,7 @@
+pub fn new_league() -> League { League("Winter", Person { id: "t", name: "tess" }) }
+
 test "a season ends after its 365th day" {
-  var league = League("Winter", Person { id: "t", name: "tess" })
+  var league = new_league()
   league.next_day = 365
   league.check_is_next(365)
   league.check_is_in_season()

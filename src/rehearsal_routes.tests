@@ -5,7 +5,7 @@ import server/scenarios { Reply, TestClient, set_disk_fault }
 import ./game {
   Game, alder_coal, all_day, coal_plan, figures, full_rehearsal, new_game, on_day, refusal, sign_up,
 }
-import ./league { Person }
+import ./league { new_league }
 import ./main { with_server }
 import ./power/day { Day }
 import ./power/grid { Megawatts }
@@ -219,7 +219,7 @@ test "rehearsals of drawn days only differ from the real ones by their demand" (
     shifts = [game.ann, game.bo, sign_up("cy"), sign_up("di")]
     expect game.seat("cedar", "cy").status() == 200 and game.seat("damson", "di").status() == 200
 
-    var grid_state = League("Winter", Person { id: "t", name: "tess" }).grid_state
+    var grid_state = new_league().grid_state
     var rng = random.new(seed)
     for today in league_days(edit rng) {
       percent = rng.between(90, 110)

@@ -1,12 +1,13 @@
-import ./league { Person }
+import ./league { new_league }
 import ./plan { house_offers }
 import ./power/grid { Megawatts }
 import ./power/samples { league_days }
 
+const house_plans = league_grid.stations.flat_map(station => house_offers(station))
+
 test "on a first day that's left to the house, lines fill up but the lights stay on" (seed: u64) {
-  var league = League("Winter", Person { id: "t", name: "tess" }), rng = random.new(seed)
-  offers = league_grid.stations.flat_map(station => house_offers(station))
-  results = play_day(edit league, offers, [], edit rng)
+  var league = new_league(), rng = random.new(seed)
+  results = play_day(edit league, house_plans, [], edit rng)
   expect results.hours.all(it => it.unserved == 0)
   expect results.hours.any(it => it.lines.any(line => line.state is :relieved))
   expect league.next_day == 2 and league.seats.all(seat => seat.earnings > 0)
@@ -23,18 +24,17 @@ fn takes_coal_first(first: Statement, second: Statement) -> Bool {
 
 // The house asks the same for cedar's coal and for damson's, and at night it doesn't need both.
 test "a league's ties go one way on its odd days, and the other way on its even days" (seed: u64) {
-  var league = League("Winter", Person { id: "t", name: "tess" }), rng = random.new(seed)
-  offers = league_grid.stations.flat_map(station => house_offers(station))
+  var league = new_league(), rng = random.new(seed)
   for is_odd in [true, false, true, false] {
-    [_, _, cedar, damson] =
-      play_day(edit league, offers, [], edit rng).statements else panic("there are four stations")
+    [_, _, cedar, damson] = play_day(edit league, house_plans, [], edit rng).statements
+      else panic("there are four stations")
     expect takes_coal_first(cedar, damson) == is_odd
     expect takes_coal_first(damson, cedar) == not is_odd
   }
 }
 
 test "each day is run on the outlook that the league had before it" (seed: u64, outlook: Outlook) {
-  var league = League("Winter", Person { id: "t", name: "tess" }), rng = random.new(seed)
+  var league = new_league(), rng = random.new(seed)
   _ = play_day(edit league, [], [], edit rng)
   league.outlook = outlook
   expected = demand.forecast(league_grid, outlook)
@@ -49,16 +49,15 @@ test "each day is run on the outlook that the league had before it" (seed: u64, 
 }
 
 test "choosing the next outlook changes nothing else about a day" (seed: u64, chosen: Outlook) {
-  var drawn = League("Winter", Person { id: "t", name: "tess" }), rng = random.new(seed)
+  var drawn = new_league(), rng = random.new(seed)
   var steered = copy drawn, same_rng = random.new(seed)
-  offers = league_grid.stations.flat_map(station => house_offers(station))
-  results = play_day(edit drawn, offers, [], edit rng)
-  expect play_day(edit steered, offers, [], edit same_rng, chosen) == results
+  results = play_day(edit drawn, house_plans, [], edit rng)
+  expect play_day(edit steered, house_plans, [], edit same_rng, chosen) == results
   expect steered == League { ..drawn, outlook: chosen }
 }
 
 test "a season has plenty of every outlook" {
-  var league = League("Winter", Person { id: "t", name: "tess" }), rng = random.new(1)
+  var league = new_league(), rng = random.new(1)
   outlooks = List.filled_by(365, _ => {
     _ = play_day(edit league, [], [], edit rng)
     league.outlook
@@ -68,7 +67,7 @@ test "a season has plenty of every outlook" {
 }
 
 test "a rehearsal with a day's real demand has that day's results" (seed: u64) {
-  var league = League("Winter", Person { id: "t", name: "tess" }), rng = random.new(seed)
+  var league = new_league(), rng = random.new(seed)
   for Day { offers, breakdowns, .. } in league_days(edit rng) {
     eve = copy league
     real = play_day(edit league, offers, breakdowns, edit rng)

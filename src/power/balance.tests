@@ -1,8 +1,9 @@
-import ./samples { generator_at, triangle }
+import ./grid { Grid }
+import ./samples { generator_at, tight_triangle, triangle }
 
-// The whole triangle, with all of its demand in town c.
-fn area(demand: Megawatts) -> Area {
-  Area { loads: [Load { town: 2, demand }], network: Network(triangle(100), []) }
+// The whole of a triangle, with all of its demand in town c.
+fn area(demand: Megawatts, grid: Grid = triangle(100)) -> Area {
+  Area { loads: [Load { town: 2, demand }], network: Network(grid, []) }
 }
 
 // A generator that can change by 60 MW an hour.
@@ -50,20 +51,16 @@ test "only the generator that overloads a line trips, however cheap it is" {
     == [(:tripped, 0), (:running, 260)]
 }
 
-// The flows from a and b cancel on a-b. Alone, a's floor of 240 MW would put 80 MW on it.
+// Alone, a's floor of 240 MW would put 80 MW on a-b.
 test "a generator doesn't trip if a dearer one that stays on makes room for it" {
-  var tight = triangle(1000)
-  tight.lines[0].limit = 50
-  place = Area { loads: [Load { town: 2, demand: 400 }], network: Network(tight, []) }
+  place = area(400, tight_triangle())
   expect place.balance([unit(0, 300, 10), unit(1, 180, 20), unit(1, 300, 30)]).outcomes()
     == [(:running, 275), (:running, 125), (:tripped, 0)]
 }
 
 // b has to ease, for the sake of a-b. What c does makes no difference to that.
 test "a generator stops as planned, though another has to ease" {
-  var tight = triangle(1000)
-  tight.lines[0].limit = 50
-  place = Area { loads: [Load { town: 2, demand: 600 }], network: Network(tight, []) }
+  place = area(600, tight_triangle())
   expect place.balance([unit(0, 300, 10), unit(1, 120, none), unit(2, 50, none)]).outcomes()
     == [(:running, 246), (:easing, 96), (:off, 0)]
 }

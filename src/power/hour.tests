@@ -1,10 +1,10 @@
 import random { Rng }
 import ./grid { Line, Town }
 import ./map { league_grid }
-import ./samples { generator_at, random_grid, triangle }
+import ./samples { generator_at, random_grid, tight_triangle, triangle }
 
 // A slow generator in town a, and a quick one in town c, where all the demand is.
-const pair = triangle(100, [generator_at("a", ramp: 60), generator_at("c")])
+const slow_and_quick = triangle(100, [generator_at("a", ramp: 60), generator_at("c")])
 
 fn running_at(from_a: Megawatts, from_c: Megawatts, lines_out: [Size] = []) -> GridState {
   GridState { machines: [:warm(from_a), :warm(from_c)], demand: [0, 0, 300], lines_out }
@@ -16,11 +16,12 @@ fn conditions(take broken: List<Text> = []) -> Conditions {
 
 // The state after an hour, but for its relief, which has a test of its own.
 fn next(before: GridState, given: Conditions) -> GridState {
-  GridState { ..run(pair, before, given).state_after(pair), relief: [] }
+  GridState { ..run(slow_and_quick, before, given).state_after(slow_and_quick), relief: [] }
 }
 
 test "an hour hands on how much each generator made for the sake of the lines" {
-  expect run(pair, running_at(120, 180), conditions()).state_after(pair).relief == [0, 30]
+  expect run(slow_and_quick, running_at(120, 180), conditions()).state_after(slow_and_quick).relief
+    == [0, 30]
 }
 
 test "cheap power is used up to a line's limit" {
@@ -46,20 +47,23 @@ test "a repaired line stays out until it can return without tripping a generator
   expect next(running_at(210, 90, lines_out: [1]), conditions()) == running_at(150, 150)
 }
 
+// Adds a town d, which only the line c-d reaches.
+fn with_spur() -> Grid {
+  var grid = copy slow_and_quick
+  grid.towns.push(Town { name: "d", peak_demand: 50 })
+  grid.lines.push(Line { name: "c-d", from: "c", to: "d", susceptance: 1, limit: 100 })
+  grid
+}
+
 test "a repaired line doesn't wait for another that has to" {
-  var spur = copy pair
-  spur.towns.push(Town { name: "d", peak_demand: 50 })
-  spur.lines.push(Line { name: "c-d", from: "c", to: "d", susceptance: 1, limit: 100 })
   before = running_at(211, 89, lines_out: [1, 3])
-  done = run(spur, before, Conditions { ..conditions(), demand: [0, 0, 300, 50] })
+  done = run(with_spur(), before, Conditions { ..conditions(), demand: [0, 0, 300, 50] })
   expect done.supply_of(3).unserved == 0 and done.lines_out == [1]
 }
 
-// The pair, and a cheaper generator in town d, which trips unless the line c-d is in.
+// Town d has the cheapest generator, which trips unless the line c-d is in.
 fn with_stranded_generator() -> (Grid, GridState, Conditions) {
-  var spur = copy pair, before = running_at(211, 89, lines_out: [1, 3])
-  spur.towns.push(Town { name: "d", peak_demand: 50 })
-  spur.lines.push(Line { name: "c-d", from: "c", to: "d", susceptance: 1, limit: 100 })
+  var spur = with_spur(), before = running_at(211, 89, lines_out: [1, 3])
   spur.stations.push("d")
   spur.generators.push(generator_at("d", ramp: 60))
   before.machines.push(:warm(120))
@@ -87,10 +91,9 @@ test "equal offers can be taken in either order" {
   expect next(running_at(60, 240), Conditions { ..tied, reverses_ties: true }) == running_at(0, 300)
 }
 
-// The flows from a and b cancel on a-b. Alone, a's floor of 240 MW would put 80 MW on it.
+// Alone, a's floor of 240 MW would put 80 MW on a-b.
 test "a generator is stopped slowly if its leaving would overload a line" {
-  var tight = triangle(1000, [generator_at("a", ramp: 60), generator_at("b")])
-  tight.lines[0].limit = 50
+  tight = tight_triangle([generator_at("a", ramp: 60), generator_at("b")])
   var state = GridState { ..running_at(300, 300), demand: [0, 0, 600] }
   b_has_ended = Conditions { ..conditions(), demand: [0, 0, 600], offers: [10, none] }
   outputs = List.filled_by(8, _ => {

@@ -4,11 +4,17 @@ import ./hour { Conditions, GridState }
 import ./samples { generator_at, random_hours, triangle }
 import ./simplex { Bounds, Constraint, Variable }
 
-const pair = triangle(100, [generator_at("a"), generator_at("b")])
+// Both generators are away from town c, where all the demand is.
+const both_remote = triangle(100, [generator_at("a"), generator_at("b")])
 
-fn report(demand: Megawatts, offers: [Price?], take broken: List<Text> = []) -> HourReport {
+fn report(
+  demand: Megawatts,
+  offers: [Price?],
+  take broken: List<Text> = [],
+  grid: Grid = both_remote,
+) -> HourReport {
   conditions = Conditions { demand: [0, 0, demand], offers, broken, reverses_ties: false }
-  HourReport(pair, 0, hour.run(pair, GridState.cold(pair), conditions))
+  HourReport(grid, 0, hour.run(grid, GridState.cold(grid), conditions))
 }
 
 test "a relieved overload shows the flow before and after" {
@@ -29,17 +35,10 @@ test "an overload that can't be relieved is reported with its cut" {
 
 // With a-c broken, all of c's power comes by b-c. Taking b's in place of a's relieves a-b.
 test "a line that a shift of output relieved isn't blamed for another line's cut" {
-  var chain = copy pair
+  var chain = copy both_remote
   chain.lines[0].limit = 50
   chain.lines[2].limit = 100
-  conditions = Conditions {
-    demand: [0, 0, 200],
-    offers: [10, 20],
-    broken: ["a-c"],
-    reverses_ties: false,
-  }
-
-  cut = HourReport(chain, 0, hour.run(chain, GridState.cold(chain), conditions))
+  cut = report(200, [10, 20], ["a-c"], chain)
   expect cut.cuts.map(it => (it.mw, it.lines)) == [(100, ["b-c"])]
   expect cut.lines.map(it => it.state) == [:relieved, :out, :cut_demand]
 }

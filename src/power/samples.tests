@@ -21,6 +21,14 @@ pub fn triangle(limit_a_c: LineLimit, take generators: List<Generator> = []) -> 
   }
 }
 
+// A triangle on which only a-b can fill up, at 50 MW. It carries a third of what a sends to c, less
+// a third of what b does, so either town's output makes room for the other's.
+pub fn tight_triangle(take generators: List<Generator> = []) -> Grid {
+  var grid = triangle(1000, generators)
+  grid.lines[0].limit = 50
+  grid
+}
+
 // A generator of 300 MW, which is named after its town, as is its station.
 pub fn generator_at(town: Str, ramp: Megawatts = 300, warm_up_hours: u8 = 0) -> Generator {
   Generator {

@@ -1,12 +1,13 @@
 import ./grid { Megawatts, Price }
-import ./hour { Conditions, GridState }
+import ./hour { Conditions, GridState, Hour }
 import ./machine { Machine }
 import ./samples { generator_at, random_hours, triangle }
 
-const pair = triangle(100, [generator_at("a", ramp: 100), generator_at("c", ramp: 100)])
+const far_and_near = triangle(100, [generator_at("a", ramp: 100), generator_at("c", ramp: 100)])
 
-// One hour for the generators in towns a and c, with all the demand in c.
+// One hour on a triangle, with all the demand in c. The lists have an item for each generator.
 data Scene {
+  grid: Grid = far_and_near,
   before: List<Megawatts>,
   demand: Megawatts,
   offers: List<Price?> = [10, 90],
@@ -14,9 +15,15 @@ data Scene {
   relief_before: List<Megawatts> = [0, 0],
 }
 
-fn Scene.steps(self, generator: Str) -> List<TurnDown> {
+// A scene with a quick generator in each town, from the cheapest in a to the dearest in c.
+fn trio(before: [Megawatts], demand: Megawatts) -> Scene {
+  grid = triangle(100, ["a", "b", "c"].map(town => generator_at(town)))
+  Scene { grid, before, demand, offers: [10, 20, 25], relief_before: [0, 0, 0] }
+}
+
+fn Scene.run(self) -> Hour {
   state = GridState {
-    ..GridState.cold(pair),
+    ..GridState.cold(@grid),
     machines: @before.map(mw => Machine.warm(mw)),
     relief: @relief_before,
   }
@@ -28,10 +35,19 @@ fn Scene.steps(self, generator: Str) -> List<TurnDown> {
     reverses_ties: false,
   }
 
-  done = hour.run(pair, state, conditions)
-  island = done.island_of(pair.town_index(generator))
+  hour.run(@grid, state, conditions)
+}
+
+fn Scene.outputs(self) -> List<Megawatts> {
+  done = @run()
+  @grid.generators.map(it => done.run_of(it).output)
+}
+
+fn Scene.steps(self, generator: Str) -> List<TurnDown> {
+  done = @run()
+  island = done.island_of(@grid.town_index(generator))
   rank = island.runs.find_where(it => it.unit.generator.name == generator) else panic("it's there")
-  explain(pair, island, rank)
+  explain(@grid, island, rank)
 }
 
 fn Scene.reasons(self, generator: Str) -> List<(Int, Reason)> {
@@ -80,32 +96,14 @@ test "a generator that only now starts relieving a line isn't told that less is 
 // The schedule gives b's share to a, which is cheaper. But once b-c breaks, a-c can't even carry
 // what a made before, so it's c that takes over.
 test "a generator whose share goes to dearer power is told which line is the cause" {
-  trio = triangle(100, ["a", "b", "c"].map(town => generator_at(town)))
-  state = GridState { ..GridState.cold(trio), machines: [:warm(110), :warm(40), :cold] }
-  conditions = Conditions {
-    demand: [0, 0, 150],
-    offers: [10, 20, 25],
-    broken: ["b-c"],
-    reverses_ties: false,
-  }
-
-  island = hour.run(trio, state, conditions).islands[0]
-  expect island.runs.map(it => it.output) == [100, 0, 50]
-  expect explain(trio, island, 1) == [TurnDown(40, :overload, ["a-c"])]
+  scene = Scene { ..trio(before: [110, 40, 0], demand: 150), broken: ["b-c"] }
+  expect scene.outputs() == [100, 0, 50]
+  expect scene.steps("b") == [TurnDown(40, :overload, ["a-c"])]
 }
 
 test "a fall of one megawatt in demand only explains one megawatt" {
-  trio = triangle(100, ["a", "b", "c"].map(town => generator_at(town)))
-  state = GridState { ..GridState.cold(trio), machines: [:warm(110), :warm(40), :cold] }
-  conditions = Conditions {
-    demand: [0, 0, 149],
-    offers: [10, 20, 25],
-    broken: ["b-c"],
-    reverses_ties: false,
-  }
-
-  island = hour.run(trio, state, conditions).islands[0]
-  expect explain(trio, island, 1) == [TurnDown(1, :lower_demand), TurnDown(39, :overload, ["a-c"])]
+  scene = Scene { ..trio(before: [110, 40, 0], demand: 149), broken: ["b-c"] }
+  expect scene.steps("b") == [TurnDown(1, :lower_demand), TurnDown(39, :overload, ["a-c"])]
 }
 
 test "a fall with two causes is shared between them" {
@@ -115,24 +113,9 @@ test "a fall with two causes is shared between them" {
 }
 
 test "a generator that was relieving a line is told when cheaper power takes its place" {
-  trio = triangle(100, ["a", "b", "c"].map(town => generator_at(town)))
-  state = GridState {
-    ..GridState.cold(trio),
-    machines: [:warm(0), :warm(300), :cold],
-    relief: [0, 300, 0],
-  }
-
-  conditions = Conditions {
-    demand: [0, 0, 300],
-    offers: [10, 20, 25],
-    broken: [],
-    reverses_ties: false,
-  }
-
-  island = hour.run(trio, state, conditions).islands[0]
-  expect island.runs.map(it => it.output) == [150, 0, 150]
-  expect explain(trio, island, 1)
-    == [TurnDown(150, :cheaper_power), TurnDown(150, :overload, ["a-c"])]
+  scene = Scene { ..trio(before: [0, 300, 0], demand: 300), relief_before: [0, 300, 0] }
+  expect scene.outputs() == [150, 0, 150]
+  expect scene.steps("b") == [TurnDown(150, :cheaper_power), TurnDown(150, :overload, ["a-c"])]
 }
 
 test "dearer power only displaces cheaper power for the sake of a full line" (seed: u64) {
