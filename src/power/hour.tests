@@ -106,6 +106,22 @@ test "a generator is stopped slowly if its leaving would overload a line" {
   expect run(tight, state, b_has_ended).state_after(tight).machines == [:warm(150), :cold]
 }
 
+test "if either of two generators could ease, the dearer one stops" {
+  in_b = generator_at("b", ramp: 60)
+  tight = tight_triangle([
+    generator_at("a", ramp: 60),
+    Generator { ..in_b, name: "cheap", fuel_cost: 20 },
+    Generator { ..in_b, name: "dear", fuel_cost: 30 },
+  ])
+  before = GridState { ..GridState.cold(tight), machines: [:warm(300), :warm(100), :warm(100)] }
+  b_has_ended = Conditions { ..conditions(), demand: [0, 0, 600], offers: [10, none, none] }
+
+  done = run(tight, before, b_has_ended)
+  expect tight.generators.map(it => (done.run_of(it).unit.status(), Int(done.run_of(it).output)))
+    == [(:running, 270), (:easing, 80), (:stopping, 40)]
+  expect done.supply_of(2).unserved == 210
+}
+
 // Whether each generator tripped, cheapest first. So the lesser of two such lists is the one that
 // keeps the first generator on which they differ.
 fn trips_in(done: Hour, grid: Grid) -> List<Bool> {
