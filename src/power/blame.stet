@@ -32,7 +32,7 @@ fn Island.least_cut(self) -> F64 {
     bounds: bounds_of(@sources[i]),
   })
 
-  fractions = simplex.minimize(variables, @constraints(@no_margins()))
+  fractions = simplex.minimize(variables, @demand_and_lines(@no_margins()))
     else panic("an island that was dispatched has a solution")
-  cut.sum_at(fractions)
+  dot(cut.weights, fractions)
 }

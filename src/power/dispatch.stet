@@ -7,7 +7,7 @@ import ./grid { Megawatts }
 import ./lattice
 import ./merit { Source, is_cheapest_first, meets }
 import ./network { Network }
-import ./simplex { Bounds, Constraint, Variable, tolerance }
+import ./simplex { Bounds, Constraint, Variable, dot, tolerance }
 
 pub data Island { sources: List<Source>, loads: List<Load>, network: Network }
 pub data Load { town: Size, demand: Megawatts }
@@ -67,7 +67,22 @@ pub fn Island.dispatch(self) -> Dispatch? {
 
   scheduled = try merit.schedule(@sources, @demand())
   if @is_safe(scheduled) { return Dispatch { taken: scheduled, scheduled } }
-  Dispatch { scheduled, taken: @use_spare_room(try @relieve()) }
+  Dispatch { scheduled, taken: try @relieve() }
+}
+
+// Shifts output until no line is overloaded, in three passes:
+// 1. `fit_by_margins` quickly finds safe amounts, though it may find none, or dear ones.
+// 2. `search` looks for the cheapest, and keeps the first pass's unless it finds better.
+// 3. `use_spare_room` makes any move of one megawatt that's still a saving. The search may run out
+//    of tries, and nothing is proved of its floating point, so only this pass makes it certain that
+//    nothing is wasted. Telling a generator of an `overload` relies on that.
+fn Island.relieve(self) -> List<Int>? {
+  claim if result is some(amounts) { @is_met_by(amounts) and @can_carry(amounts) }
+  claim if result is some(amounts) { @wastes_nothing(amounts) }
+
+  rough = @fit_by_margins()
+  cheapest = try @search(rough)
+  @use_spare_room(cheapest)
 }
 
 // Each town's generation less its consumption, when `amounts` are taken from the sources.

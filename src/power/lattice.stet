@@ -1,6 +1,7 @@
 // Choosing what a search for whole numbers should branch on. The cheap answers tend to lie in a
 // long sliver along a full line. Stepping along that can take 100,000 tries, but some sum such as
 // 3a - 2b is nearly the same all the way, and a few tries of that sum settle it.
+import ./simplex { dot }
 
 // Given the weights of some sums, returns others that are all whole just when those are, and that
 // change as little as they can along the `edges`. The one that changes least is first.
@@ -45,10 +46,4 @@ fn narrow_once(edit basis: [Sum]) -> Bool {
 
 fn subtract(from: [F64], times: F64, other: [F64]) -> List<F64> {
   List.filled_by(from.size, i => from[i] - times * other[i])
-}
-
-fn dot(a: [F64], b: [F64]) -> F64 {
-  var total = 0.0
-  for i, value in a { total += value * b[i] }
-  total
 }

@@ -1,73 +1,17 @@
-// The search for the cheapest way to relieve the lines. It works in floating point, so it only
-// proposes amounts, and `is_safe` checks each in exact arithmetic before it's kept.
+// The first two passes of `relieve`, and the island as the solver sees it. They work in floating
+// point, so they only propose amounts, which `is_safe` checks in exact arithmetic.
 part of dispatch
 
-// Other writers wait while a day is run. README.md says how seldom this is too few.
-const max_tries = 500
+const margin_step = 0.125
 
-// Some of the amounts that are left to search. None of them costs less than `least`.
-data Region { limits: List<Constraint>, least: F64 }
-
-// Finds the whole amounts that overload no line, cut least, and then cost least, by branch and
-// bound. If the solver's answer gives a fraction for a sum that has to be whole, it's asked again
-// with that sum held below the fraction, and then above.
-fn Island.relieve(self) -> List<Int>? {
-  claim if result is some(amounts) { @is_met_by(amounts) and @can_carry(amounts) }
-
-  var best = @fit_by_margins()
-  lines = @constraints(@network.branches.map(it => F64(it.unusable_room()) / F64(it.scale)))
-  sums = try @sums_to_branch_on(lines, gap: if best is none { F64.infinity() } else { usual_gap })
-  var untried: List<Region> = [Region { limits: sums + lines, least: 0.0 }]
-  for _ in 0..max_tries {
-    cheapest = untried.find_min_by(it => it.least) else break
-    if not @would_beat(untried[cheapest].least, best) { break }
-
-    // Until some answer is safe, look widely. The cheap regions could use up every try.
-    limits = untried.remove(if best is none { 0 } else { cheapest }).limits
-    fractions = @cheapest_fractions(limits) else continue
-    amounts = @round(fractions)
-    if @is_safe(amounts) and @would_beat(@cost_of(amounts.map(mw => F64(mw))), best) {
-      best = amounts
-    }
-
-    totals = sums.map(it => it.sum_at(fractions))
-    at = totals.find_where(total => (total - total.round()).abs() > tolerance) else continue
-    var below = Region { limits, least: @cost_of(fractions) }
-    var above = copy below
-    below.limits[at].bounds.high = totals[at].floor()
-    above.limits[at].bounds.low = totals[at].ceil()
-    untried.push(below)
-    untried.push(above)
-  }
-
-  best
-}
-
-fn Island.would_beat(self, cost: F64, best: List<Int>?) -> Bool {
-  amounts = best else return true
-  cost < @cost_of(amounts.map(mw => F64(mw))) - tie_break / 2.0
-}
-
-// Whole megawatts tend to cost about this many crowns more than fractions would.
-const usual_gap = 20.0
-
-// Sums that are all whole just when the cut and each town's total are, and that vary little among
-// the answers within `gap` of the cheapest. Returns none if not even fractions keep to the `lines`.
-fn Island.sums_to_branch_on(self, lines: [Constraint], gap: F64) -> List<Constraint>? {
-  edges = try simplex.edges(@variables(), lines, budget: gap)
-  towns = Set.of(@sources.map(it => it.town)).map(town => @total_of(it => it.town == town).weights)
-  [@total_of(it => it.is_cut())] + lattice.narrowest_sums(towns, edges).map(it => Constraint(it))
-}
-
-// A safe answer for the search to beat, in case it runs out of tries. Rounding the solver's answer
-// can put a full line just over its limit, so such a line is given a margin, which grows until the
-// rounding fits in it.
+// Rounding the solver's answer can put a full line just over its limit. So such a line is given a
+// margin, which grows until the rounding fits in it.
 fn Island.fit_by_margins(self) -> List<Int>? {
   claim if result is some(amounts) { @is_met_by(amounts) and @can_carry(amounts) }
 
   var margins = @no_margins()
   loop {
-    amounts = @round(try @cheapest_fractions(@constraints(margins)))
+    amounts = @round(try @cheapest_fractions(@demand_and_lines(margins)))
     if @is_safe(amounts) { return amounts }
 
     exports = @exports(amounts)
@@ -77,9 +21,71 @@ fn Island.fit_by_margins(self) -> List<Int>? {
   }
 }
 
-fn Island.no_margins(self) -> List<F64> { List.filled(@network.branches.size, 0.0) }
+// Other writers wait while a day is run. README.md says how seldom this is too few.
+const max_tries = 500
 
-const margin_step = 0.125
+// Some of the amounts that are left to search: those that keep each of the sums within its bounds.
+// None of them costs less than `least`.
+data Region { sums: List<Constraint>, least: F64 }
+
+// Finds the whole amounts that overload no line, cut least, and then cost least, by branch and
+// bound. If the solver's answer gives a fraction for a sum that has to be whole, it's asked again
+// with that sum held below the fraction, and then above.
+fn Island.search(self, take to_beat: List<Int>?) -> List<Int>? {
+  proved require if to_beat is some(amounts) { @is_met_by(amounts) and @can_carry(amounts) }
+  claim if result is some(amounts) { @is_met_by(amounts) and @can_carry(amounts) }
+
+  var best = to_beat
+  margins = @network.branches.map(it => F64(it.unusable_room()) / F64(it.scale))
+  demand_and_lines = @demand_and_lines(margins)
+  gap = if best is none { F64.infinity() } else { usual_gap }
+  var untried: List<Region> = [
+    Region { sums: try @sums_to_branch_on(demand_and_lines, gap), least: 0.0 },
+  ]
+  for _ in 0..max_tries {
+    cheapest = untried.find_min_by(it => it.least) else break
+    if not @would_beat(untried[cheapest].least, best) { break }
+
+    // Until some answer is safe, look widely. The cheap regions could use up every try.
+    sums = untried.remove(if best is none { 0 } else { cheapest }).sums
+    fractions = @cheapest_fractions(sums + copy demand_and_lines) else continue
+    amounts = @round(fractions)
+    if @is_safe(amounts) and @would_beat(@cost_of(amounts.map(mw => F64(mw))), best) {
+      best = amounts
+    }
+
+    totals = sums.map(it => dot(it.weights, fractions))
+    at = totals.find_where(total => (total - total.round()).abs() > tolerance) else continue
+    var below = Region { sums, least: @cost_of(fractions) }
+    var above = copy below
+    below.sums[at].bounds.high = totals[at].floor()
+    above.sums[at].bounds.low = totals[at].ceil()
+    untried.push(below)
+    untried.push(above)
+  }
+
+  best
+}
+
+// Whole amounts always cost a whole number of `tie_break`s, so a real saving is at least one. The
+// cutoff is halfway there, where rounding can neither hide a saving nor make one out of a tie.
+fn Island.would_beat(self, cost: F64, best: List<Int>?) -> Bool {
+  amounts = best else return true
+  cost < @cost_of(amounts.map(mw => F64(mw))) - tie_break / 2.0
+}
+
+// Whole megawatts tend to cost about this many crowns more than fractions would.
+const usual_gap = 20.0
+
+// Sums that are all whole just when the cut and each town's total are, and that vary little among
+// the answers within `gap` of the cheapest. Returns none if not even fractions meet the `limits`.
+fn Island.sums_to_branch_on(self, limits: [Constraint], gap: F64) -> List<Constraint>? {
+  edges = try simplex.edges(@variables(), limits, budget: gap)
+  towns = Set.of(@sources.map(it => it.town)).map(town => @total_of(it => it.town == town).weights)
+  [@total_of(it => it.is_cut())] + lattice.narrowest_sums(towns, edges).map(it => Constraint(it))
+}
+
+fn Island.no_margins(self) -> List<F64> { List.filled(@network.branches.size, 0.0) }
 
 // What's taken from some of the sources together.
 fn Island.total_of(self, is_counted: fn(Source) -> Bool) -> Constraint {
@@ -96,9 +102,7 @@ fn Island.variables(self) -> List<Variable> {
   })
 }
 
-fn Island.cost_of(self, amounts: [F64]) -> F64 {
-  Constraint(@variables().map(it => it.cost)).sum_at(amounts)
-}
+fn Island.cost_of(self, amounts: [F64]) -> F64 { dot(@variables().map(it => it.cost), amounts) }
 
 fn Island.cheapest_fractions(self, constraints: [Constraint]) -> List<F64>? {
   simplex.minimize(@variables(), constraints)
@@ -109,7 +113,7 @@ fn bounds_of(source: Source) -> Bounds {
 }
 
 // The amounts add up to the demand, and every line is under its limit by its margin.
-fn Island.constraints(self, margins: [F64]) -> List<Constraint> {
+fn Island.demand_and_lines(self, margins: [F64]) -> List<Constraint> {
   demand = F64(@demand())
   var constraints: List<Constraint> = [
     Constraint { weights: @sources.map(_ => 1.0), bounds: Bounds { low: demand, high: demand } },

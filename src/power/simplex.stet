@@ -15,8 +15,11 @@ pub fn Constraint.new(take weights: List<F64>) -> Constraint {
   Constraint { weights, bounds: Bounds { low: -F64.infinity(), high: F64.infinity() } }
 }
 
-pub fn Constraint.sum_at(self, values: [F64]) -> F64 {
-  List.filled_by(values.size, i => @weights[i] * values[i]).sum()
+// The sum of the values, each times its weight.
+pub fn dot(weights: [F64], values: [F64]) -> F64 {
+  var total = 0.0
+  for i, weight in weights { total += weight * values[i] }
+  total
 }
 
 // Returns the values that cost least in total, or none if no values meet every constraint.
