@@ -1,5 +1,5 @@
-// Running the whole grid for one hour.
-part proofs/hour
+// Running the whole grid for one hour. repairs.stet decides which lines are in service.
+part proofs/hour, repairs
 
 import ./balance { Area, Balance, Run, Supply, Unit }
 import ./dispatch { Load }
@@ -184,71 +184,7 @@ spec fn Hour.is_run_with(
     }
 }
 
-// Whether the first of `units` that only one of the two hours trips is one that this hour keeps.
-spec fn Hour.keeps_cheaper_than(self, other: Hour, units: [Unit]) -> Bool {
-  any at, unit in units {
-    not @has_tripped(unit)
-      and other.has_tripped(unit)
-      and every ahead in units[..at] { @has_tripped(ahead) == other.has_tripped(ahead) }
-  }
-}
-
-spec fn Hour.has_tripped(self, unit: Unit) -> Bool { @run_of(unit.generator).unit.is_tripped() }
-
-// Switching a repaired line back in changes every flow. It waits if the cheapest generator that
-// this makes a difference to would trip.
-fn run_with_repairs(
-  grid: Grid,
-  before: GridState,
-  broken: [Size],
-  units: [Unit],
-  conditions: Conditions,
-) -> Hour {
-  proved require are_lined_up(units, grid, conditions), conditions.demand.size == grid.towns.size
-  claim result.is_run_with(grid, before, units, conditions)
-
-  // A sound line is only out if that keeps a generator on, ahead of any that it trips.
-  claim every line in result.lines_out {
-    broken.has(line)
-      or result.keeps_cheaper_than(
-        run_without(grid, before, result.lines_out.filter(it => it != line), units, conditions),
-        units,
-      )
-  }
-
-  var waiting = before.lines_out.filter(line => not broken.has(line))
-  all_in = run_without(grid, before, broken, units, conditions)
-  if all_in.trips() == 0 or waiting.is_empty() { return all_in }
-
-  var hour = run_without(grid, before, broken + waiting, units, conditions)
-
-  // One line can make room for another, so each time that one comes back, the rest are tried again.
-  var next = 0
-  while next < waiting.size {
-    invariant every line in hour.lines_out { broken.has(line) or waiting.has(line) }
-    invariant every line in waiting[..next] {
-      hour.keeps_cheaper_than(
-        run_without(grid, before, hour.lines_out.filter(it => it != line), units, conditions),
-        units,
-      )
-    }
-
-    others = hour.lines_out.filter(line => line != waiting[next])
-    trial = run_without(grid, before, others, units, conditions)
-    if trial.trips_cheaper_than(hour, units) {
-      next += 1
-    } else {
-      hour = trial
-      _ = waiting.remove(next)
-      next = 0
-    }
-  }
-
-  // Lines that would each have to wait may still return together. This comes last, or one line's
-  // benefit could cover for another that trips a generator needlessly.
-  if all_in.trips_cheaper_than(hour, units) { hour } else { all_in }
-}
-
+// Runs the hour with just those lines out.
 fn run_without(
   grid: Grid,
   before: GridState,
@@ -300,18 +236,6 @@ fn Hour.trips(self) -> Int {
   claim (result == 0) == every it in @runs() { not it.unit.is_tripped() }
 
   @islands.sum(island => island.runs.count(it => it.unit.fault == :tripped))
-}
-
-// Whether the first of `units` that only one of the two hours trips is tripped by this one.
-fn Hour.trips_cheaper_than(self, other: Hour, units: [Unit]) -> Bool {
-  claim result == other.keeps_cheaper_than(self, units)
-
-  for unit in units {
-    is_tripped = @run_of(unit.generator).unit.fault == :tripped
-    if is_tripped != (other.run_of(unit.generator).unit.fault == :tripped) { return is_tripped }
-  }
-
-  false
 }
 
 pub fn Hour.island_of(self, town: Size) -> read Balance {
