@@ -1,6 +1,7 @@
 // Running the whole grid for one hour. repairs.stet decides which lines are in service.
 part proofs/hour, repairs
 
+import bytes { Bytes }
 import ./balance { Area, Balance, Run, Supply, Unit }
 import ./dispatch { Load }
 import ./grid { Generator, Grid, Megawatts, Price }
@@ -13,7 +14,7 @@ pub data GridState {
   machines: List<Machine>,
   demand: List<Megawatts>,
   lines_out: List<Size>,
-  relief: List<Megawatts> = [],  // It's empty on a cold grid, and in a league saved without it.
+  relief: List<Megawatts>,  // What each generator made beyond its schedule, for the lines.
 }
 
 pub fn GridState.cold(grid: Grid) -> GridState {
@@ -21,8 +22,33 @@ pub fn GridState.cold(grid: Grid) -> GridState {
     machines: grid.generators.map(_ => Machine.cold),
     demand: grid.towns.map(_ => 0),
     lines_out: [],
+    relief: grid.generators.map(_ => 0),
   }
 }
+
+// A league that was saved before relief was kept is taken to have had none.
+pub GridState is Bytes {
+  version = 2
+
+  fn upgrade(take old: GridStateV1) -> GridState {
+    relief: List<Megawatts> = if old.relief.is_empty() {
+      old.machines.map(_ => 0)
+    } else {
+      old.relief
+    }
+
+    GridState { machines: old.machines, demand: old.demand, lines_out: old.lines_out, relief }
+  }
+}
+
+data GridStateV1 {
+  machines: List<Machine>,
+  demand: List<Megawatts>,
+  lines_out: List<Size>,
+  relief: List<Megawatts> = [],
+}
+
+pub GridStateV1 is Bytes
 
 pub data Conditions {
   demand: List<Megawatts>,
@@ -90,7 +116,7 @@ pub spec fn is_as_given(unit: Unit, grid: Grid, before: GridState, conditions: C
         or (before.machines.get(i) == unit.before
           and i < conditions.offers.size
           and conditions.offers[i] == unit.offer
-          and unit.relief_before == (before.relief.get(i) else 0))
+          and before.relief.get(i) == unit.relief_before)
     }
 }
 
@@ -159,7 +185,7 @@ fn merit_order(grid: Grid, before: GridState, conditions: Conditions) -> List<Un
       before: before.machines[i],
       offer: conditions.offers[i],
       fault: if conditions.broken.has(generator.name) { :broken } else { none },
-      relief_before: before.relief.get(i) else 0,
+      relief_before: before.relief[i],
     })
   }
 

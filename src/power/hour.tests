@@ -7,7 +7,12 @@ import ./samples { generator_at, random_grid, tight_triangle, triangle }
 const slow_and_quick = triangle(100, [generator_at("a", ramp: 60), generator_at("c")])
 
 fn running_at(from_a: Megawatts, from_c: Megawatts, lines_out: [Size] = []) -> GridState {
-  GridState { machines: [:warm(from_a), :warm(from_c)], demand: [0, 0, 300], lines_out }
+  GridState {
+    machines: [:warm(from_a), :warm(from_c)],
+    demand: [0, 0, 300],
+    lines_out,
+    relief: [0, 0],
+  }
 }
 
 fn conditions(take broken: List<Text> = []) -> Conditions {
@@ -16,12 +21,33 @@ fn conditions(take broken: List<Text> = []) -> Conditions {
 
 // The state after an hour, but for its relief, which has a test of its own.
 fn next(before: GridState, given: Conditions) -> GridState {
-  GridState { ..run(slow_and_quick, before, given).state_after(slow_and_quick), relief: [] }
+  GridState { ..run(slow_and_quick, before, given).state_after(slow_and_quick), relief: [0, 0] }
 }
 
 test "an hour hands on how much each generator made for the sake of the lines" {
   expect run(slow_and_quick, running_at(120, 180), conditions()).state_after(slow_and_quick).relief
     == [0, 30]
+}
+
+// A state as the first release saved it.
+data WithoutRelief { machines: List<Machine>, demand: List<Megawatts>, lines_out: List<Size> }
+WithoutRelief is Bytes
+
+// Like the store, this records the version of what it holds.
+data Saved<T> { state: T }
+Saved<T: Bytes<For>> is Bytes { is_saved = true }
+
+fn reopened<T: Bytes<bytes.Anywhere>>(take state: T) -> GridState? {
+  bytes.try_decode<Saved<GridState>>(bytes.encode(Saved { state }))?.state
+}
+
+test "a state that an earlier release saved opens with its relief, or else with none" {
+  state = running_at(120, 180, lines_out: [1])
+  GridState { machines, demand, lines_out, .. } = state
+  expect reopened(WithoutRelief { machines, demand, lines_out }) == state
+  expect reopened(GridStateV1 { machines, demand, lines_out, relief: [] }) == state
+  expect reopened(GridStateV1 { machines, demand, lines_out, relief: [0, 30] })
+    == GridState { ..state, relief: [0, 30] }
 }
 
 test "cheap power is used up to a line's limit" {
@@ -67,6 +93,7 @@ fn with_stranded_generator() -> (Grid, GridState, Conditions) {
   spur.stations.push("d")
   spur.generators.push(generator_at("d", ramp: 60))
   before.machines.push(:warm(120))
+  before.relief.push(0)
   (spur, before, Conditions { ..conditions(), demand: [0, 0, 300, 50], offers: [10, 90, 5] })
 }
 
