@@ -1,4 +1,7 @@
-// The stored data, and the rules that every change to it follows.
+// The stored data, and the list of rules that every change to it follows. state_rules.stet has the
+// function behind each.
+part state_rules
+
 import server/private_rows { Private }
 import server/saved_state { Tx }
 import server/store
@@ -64,143 +67,83 @@ pub fn State.remove_member(edit self, edit tx: Tx, _member_id: Str) {
   }
 }
 
+pub fn State.role(self, id: Str, member_id: Str) -> Role? {
+  (try @leagues.get(id)).role_of(member_id)
+}
+
 pub State is saved_state.Stored {
   keeps_members = true
 
   fn rules(before: State, after: State, edit tx: Tx) {
     // A new table won't compile until it's listed here.
-    State { leagues, plans, breakdowns, outlooks, results } = after
+    State { leagues, plans: _, breakdowns, outlooks, results: _ } = after
 
-    by_trainer =
-      leagues.all_changes(before.leagues, (_, was, now) => may_change(tx.user_id, was, now))
-    tx.guard_rule("only its trainer changes a league, though a shift may leave it", by_trainer)
-
-    one_role = leagues.all_new_values(
-      before.leagues,
-      it => it.member_ids(),
-      ids => Set.of(ids).size == ids.size,
-    )
-    tx.guard_rule("nobody has two roles in a league", one_role)
-
-    by_shift = plans.all_changes(before.plans, ((id, station), _, now) => {
-      role = before.role(id, tx.user_id)
-      role == :shift(station) or (role == :trainer and now is none)
-    })
-
-    kept_by_shift = tx.keeps_rule("only a station's shift writes its plan", by_shift)
-    proved require kept_by_shift
-
-    own_breakdowns = breakdowns.all_changes(before.breakdowns, ((id, _), _, _) => {
-      before.role(id, tx.user_id) == :trainer
-    })
-
-    kept_own_breakdowns =
-      tx.keeps_rule("only its trainer changes a league's breakdowns", own_breakdowns)
-    proved require kept_own_breakdowns
-
-    few_breakdowns = breakdowns.all_changes(before.breakdowns, ((id, _), _, _) => {
-      breakdowns.count_under(id) <= max_pending_breakdowns
-    })
-
+    // Who may change what.
     tx.guard_rule(
-      "a league has at most 200 breakdowns to come",
-      few_breakdowns,
-      message: "This league has too many breakdowns to come.",
+      "only its trainer changes a league, though a shift may leave it",
+      leagues.all_changes(before.leagues, (_, was, now) => may_change(tx.user_id, was, now)),
     )
+    tx.guard_rule("nobody has two roles in a league", have_one_role_each(before, after))
 
-    own_outlooks = outlooks.all_changes(before.outlooks, ((id, _), _, _) => {
-      before.role(id, tx.user_id) == :trainer
-    })
+    kept_plans = tx.keeps_rule(
+      "only a station's shift writes its plan",
+      only_shift_writes_plan(before, after, tx.user_id),
+    )
+    proved require kept_plans
 
-    kept_own_outlooks = tx.keeps_rule("only its trainer chooses a league's outlooks", own_outlooks)
-    proved require kept_own_outlooks
+    kept_breakdowns = tx.keeps_rule(
+      "only its trainer changes a league's breakdowns",
+      only_trainer_changes(before, before.breakdowns, breakdowns, tx.user_id),
+    )
+    proved require kept_breakdowns
 
-    // A run leaves later days' choices alone, and the next day's can only agree with its forecast.
-    chosen_in_time = outlooks.all_changes(before.outlooks, ((id, day), _, now) => {
-      league = leagues.get(id) else return now is none
-      if day < league.next_day { return now is none }
-      before.leagues.get(id)?.next_day == league.next_day
-        and (day > league.next_day or now?.read(private_rows.read_as(id)) == league.outlook)
-    })
+    kept_outlooks = tx.keeps_rule(
+      "only its trainer chooses a league's outlooks",
+      only_trainer_changes(before, before.outlooks, outlooks, tx.user_id),
+    )
+    proved require kept_outlooks
 
-    has_choice = leagues.all_changes(before.leagues, (id, old_row, new_row) => {
-      (some(was), some(now)) = (old_row, new_row) else return true
-      if now.next_day == was.next_day { return true }
-
-      chosen = outlooks.get((id, now.next_day)) else return true
-      chosen.read(private_rows.read_as(id)) == now.outlook
-    })
-
-    kept_choices =
-      tx.keeps_rule("a day has the outlook that was chosen for it", chosen_in_time and has_choice)
+    // What a day is run on.
+    kept_choices = tx.keeps_rule(
+      "a day has the outlook that was chosen for it",
+      choices_are_in_time(before, after) and next_day_has_its_choice(before, after),
+    )
     proved require kept_choices
 
-    are_final = results.all_changes(before.results, ((id, day), was, now) => {
-      if now is none { return not leagues.has(id) }
-      was is none
-        and before.leagues.get(id)?.next_day == day
-        and leagues.get(id)?.next_day == day + 1
-    })
-
-    kept_are_final =
-      tx.keeps_rule("a day's results are saved as it's run, and never change", are_final)
-    proved require kept_are_final
-
-    paid_once = leagues.all_changes(before.leagues, (id, old_row, new_row) => {
-      (some(was), some(now)) = (old_row, new_row) else return true
-      if now.next_day == was.next_day { return true }
-
-      stored = results.get((id, was.next_day)) else return false
-      day = stored.read(private_rows.read_as(id)) else return false
-      now.next_day == was.next_day + 1
-        and now.seats.size == was.seats.size == day.statements.size
-        and every i, it in day.statements {
-          now.seats[i].earnings - was.seats[i].earnings == it.earnings
-        }
-    })
-
-    kept_paid_once =
-      tx.keeps_rule("a day that's run pays each station what its statement says", paid_once)
-    proved require kept_paid_once
-
-    live_plans = leagues.all_changes(before.leagues, (id, old_row, new_row) => {
-      (some(was), some(now)) = (old_row, new_row) else return true
-      now.next_day == was.next_day or was.seats.all(seat => {
-        not before.plans.has((id, seat.station))
-          or (seat.shift is some(it) and tx.members.get(it.id) is not none)
-      })
-    })
-
-    tx.guard_rule("no day is run on a deleted account's plan", live_plans)
-
-    stands_overnight = leagues.all_changes(before.leagues, (_, old_row, new_row) => {
-      (some(was), some(now)) = (old_row, new_row) else return true
-      now.next_day != was.next_day
-        or (now.grid_state == was.grid_state
-          and now.outlook == was.outlook
-          and now.earnings() == was.earnings())
-    })
-
-    kept_stands_overnight = tx.keeps_rule(
-      "earnings, generators and the outlook only change as a day is run",
-      stands_overnight,
+    tx.guard_rule(
+      "no day is run on a deleted account's plan",
+      plans_have_accounts(before, after, tx),
     )
-    proved require kept_stands_overnight
 
+    // What comes of running it.
+    kept_results = tx.keeps_rule(
+      "a day's results are saved as it's run, and never change",
+      results_are_final(before, after),
+    )
+    proved require kept_results
+
+    kept_pay = tx.keeps_rule(
+      "a day that's run pays each station what its statement says",
+      pays_by_statements(before, after),
+    )
+    proved require kept_pay
+
+    kept_overnight = tx.keeps_rule(
+      "earnings, generators and the outlook only change as a day is run",
+      stands_between_days(before, after),
+    )
+    proved require kept_overnight
+
+    // The quotas.
+    tx.guard_rule(
+      "a league has at most 200 breakdowns to come",
+      has_few_breakdowns(before, after),
+      message: "This league has too many breakdowns to come.",
+    )
     tx.guard_rule(
       "a trainer has at most 20 leagues",
       leagues.count_by(it => it.trainer, tx.user_id) <= max_leagues_per_trainer,
       message: "You train too many leagues. Delete one first.",
     )
   }
-}
-
-pub fn State.role(self, id: Str, member_id: Str) -> Role? {
-  (try @leagues.get(id)).role_of(member_id)
-}
-
-fn may_change(member_id: Str, was: League?, now: League?) -> Bool {
-  is_trainer =
-    (was?.trainer.id else member_id) == member_id and (now?.trainer.id else member_id) == member_id
-  is_trainer or (was is some(league) and now == league.without(member_id))
 }
