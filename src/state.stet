@@ -57,10 +57,11 @@ pub fn State.remove_league(edit self, id: Str) {
 }
 
 // Deletes the leagues that a removed member trained, and gives their stations back to the house.
-// The change has to be made as that member.
-pub fn State.remove_member(edit self, edit tx: Tx, _member_id: Str) {
-  for (id, league) in @leagues.all_with_key(it => it.member, tx.user_id).to_list() {
-    match league.role_of(tx.user_id) else panic("the index only lists a member's own leagues") {
+pub fn State.remove_member(edit self, edit tx: Tx, member_id: Str) {
+  require member_id == tx.user_id  // The rules only allow this in a change made as that member.
+
+  for (id, league) in @leagues.all_with_key(it => it.member, member_id).to_list() {
+    match league.role_of(member_id) else panic("the index only lists a member's own leagues") {
       :trainer => @remove_league(id)
       :shift(station) => @set_shift(id, station, none)
     }
