@@ -5,8 +5,8 @@ import server/http { Created, Reply, Request, Response, SignedIn }
 import server/private_rows { Private }
 import server/verbs { Verbs }
 import ./access
+import ./checks { check_equipment }
 import ./power/day { Breakdown }
-import ./power/map { league_grid }
 import ./state { PendingBreakdown, State, database }
 
 pub fn add_routes(edit router: http.Router<Text>) {
@@ -40,12 +40,6 @@ fn add(caller: SignedIn<Text>, request: Request, id: Str, day: Int, new: Breakdo
     state.breakdowns.insert((id, breakdown_id), Private(id, pending))
     Created(view(breakdown_id, pending)).respond()
   })
-}
-
-pub fn check_equipment(breakdown: Breakdown) {
-  if not league_grid.equipment().has(breakdown.equipment) {
-    fail error.bad_request("no line or generator has that name", code: "no_such_equipment")
-  }
 }
 
 pub data BreakdownList is Json { breakdowns: List<BreakdownView> }

@@ -5,7 +5,7 @@ import server/http { Request, Response, SignedIn }
 import server/private_rows { Private }
 import server/verbs { Verbs }
 import ./access
-import ./plan { house_offers }
+import ./plan { offers_or_house }
 import ./power/day { Breakdown }
 import ./power/map { league_grid }
 import ./power/report { HourReport }
@@ -29,7 +29,7 @@ fn run(caller: SignedIn<Text>, request: Request, id: Str, day: Int) -> Response 
 
     var league = copy viewer.league, rng = random.new(Random.below(Int.max_value()))
     offers = league.seats.flat_map(
-      seat => viewer.plan(state, seat.station)?.offers else house_offers(seat.station)
+      seat => offers_or_house(seat.station, viewer.plan(state, seat.station)?.offers)
     )
     var breakdowns = List<Breakdown>()
     for (breakdown_id, pending) in viewer.breakdowns(state) {

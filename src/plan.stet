@@ -36,6 +36,11 @@ fn overlap(a: Offer, b: Offer) -> Bool {
   a.generator == b.generator and a.from_hour < b.until_hour and b.from_hour < a.until_hour
 }
 
+// What a station offers: what was planned for it, or else the house's plan.
+pub fn offers_or_house(station: Str, take planned: List<Offer>?) -> List<Offer> {
+  planned else house_offers(station)
+}
+
 const house_markup = 20
 
 // How a station runs until a shift submits a plan. Keeping everything warm is safe, and wasteful

@@ -1,11 +1,11 @@
 // The routes by which a shift commits its generators.
-import error
 import json { Json }
 import server/http { Request, Response, SignedIn }
 import server/private_rows { Private }
 import server/verbs { Verbs }
 import ./access
-import ./plan { Flaw, Plan, find_flaw, house_offers }
+import ./checks { check_offers }
+import ./plan { Plan, offers_or_house }
 import ./power/day { Offer }
 import ./state { State, database }
 
@@ -23,7 +23,7 @@ fn show(caller: SignedIn<Text>, request: Request, id: Str, station: Str) -> Plan
 
 pub fn plan_for(state: State, caller: SignedIn<Text>, id: Str, station: Str) -> PlanView {
   plan = access.viewer_for(state, caller, id).plan(state, station)
-  PlanView { day: plan?.day, offers: plan?.offers else house_offers(station) }
+  PlanView { day: plan?.day, offers: offers_or_house(station, plan?.offers) }
 }
 
 data NewPlan is Json { day: Int, offers: List<Offer> }
@@ -45,20 +45,4 @@ fn submit(
     state.plans.put((id, station), Private(id, Plan { day: new.day, offers: new.offers }))
     http.json_of(200, PlanView { day: new.day, offers: new.offers })
   })
-}
-
-// `label` is what a refusal calls the list.
-pub fn check_offers(label: Literal, station: Str, offers: [Offer]) {
-  if find_flaw(station, offers) is some(flaw) { fail refusal(label, flaw) }
-}
-
-fn refusal(label: Literal, flaw: Flaw) -> error.Error {
-  match flaw {
-    :not_own_generator(at) => error.bad_request(
-      "{label}[{at}] isn't for one of this station's generators",
-      code: "wrong_generator",
-    )
-    :overlaps_earlier(at) =>
-      error.bad_request("{label}[{at}] overlaps another for the same generator", code: "overlap")
-  }
 }

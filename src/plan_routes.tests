@@ -1,6 +1,6 @@
 import json { Writer }
 import server/scenarios
-import ./game { coal_plan, new_game, on_day }
+import ./game { coal_plan, new_game, on_day, refusal }
 import ./main { with_server }
 
 test "a shift reads the forecast, and replaces the house's plan with its own" with scenarios {
@@ -56,8 +56,6 @@ test "a plan's body is at most 64 KiB" with scenarios {
     game = new_game()
     plan = on_day(1).put("offers", List<Offer>()).finish()
     expect game.ann.put(game.alder_plan(), plan.pad_end(65_536)).status() == 200
-
-    refused = game.ann.put(game.alder_plan(), plan.pad_end(65_537))
-    expect refused.status() == 413 and refused.text_at("error") == "too_large"
+    expect refusal(game.ann.put(game.alder_plan(), plan.pad_end(65_537))) == (413, "too_large")
   })
 }

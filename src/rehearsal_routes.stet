@@ -4,10 +4,9 @@ import json { Json }
 import server/http { Request, SignedIn }
 import server/verbs { Verbs }
 import ./access
-import ./breakdown_routes { check_equipment }
+import ./checks { check_equipment, check_offers }
 import ./league { League }
-import ./plan { Plan, house_offers }
-import ./plan_routes { check_offers }
+import ./plan { Plan, offers_or_house }
 import ./power/day { Breakdown, Offer }
 import ./power/demand { DemandPercent }
 import ./power/map { league_grid }
@@ -75,10 +74,9 @@ fn Rehearsal.check(self, league: League, station: Str) {
 
 fn Rehearsal.run(self, league: League, station: Str, standing: Plan?) -> Rehearsed {
   tried = @offers else standing?.offers
-  offers = league_grid.stations.flat_map(it => {
-    given = if it == station { copy tried } else { copy @rivals.get(it) }
-    given else house_offers(it)
-  })
+  offers = league_grid.stations.flat_map(
+    it => offers_or_house(it, if it == station { copy tried } else { copy @rivals.get(it) })
+  )
 
   expected = demand.forecast(league_grid, league.outlook)
   assumed = demand.scale(expected, league.grid_state.demand, @demand_percent)
