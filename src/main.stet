@@ -33,12 +33,12 @@ claim never uses private_rows.read_as except [
 fn add_routes(edit router: http.Router<Text>) {
   briefing_routes.add_routes(edit router)
   rehearsal_routes.add_routes(edit router)
-  add_play_routes(edit router)
+  add_all_but_briefing_and_rehearsal(edit router)
 }
 
-// A new route goes here, where the tests of secrets in privacy.tests will find it. A GET also needs
-// a proof in privacy.stet.
-fn add_play_routes(edit router: http.Router<Text>) {
+// This is only apart so that the searches for leaked secrets in privacy.tests can serve it alone. A
+// new route goes here, where they'll find it. A GET also needs a proof in privacy.stet.
+fn add_all_but_briefing_and_rehearsal(edit router: http.Router<Text>) {
   accounts.add_routes(edit router)
   league_routes.add_routes(edit router)
   plan_routes.add_routes(edit router)

@@ -24,16 +24,17 @@ pub fn with_hourly_luck(scenario: fn()) {
   }, scenario)
 }
 
-// The next test tries every number that it's shown in every input, in pairs. A briefing or a
-// rehearsal has too many for that to finish, so those have tests of their own.
-pub fn without_briefing(scenario: fn()) {
+// A server for `two_worlds`, which tries every number that it's shown in every input, in pairs. A
+// briefing or a rehearsal has too many for that to finish, so their secrets have tests of their
+// own.
+pub fn without_briefing_or_rehearsal(scenario: fn()) {
   scenarios.run(() => {
-    serve_play_routes() catch _ { return 1 }
+    serve_all_but_briefing_and_rehearsal() catch _ { return 1 }
     0
   }, scenario)
 }
 
-fn serve_play_routes() {
+fn serve_all_but_briefing_and_rehearsal() {
   with saved_state.Store = saved_state_disk.open(database) {
     http.serve(
       "127.0.0.1",
@@ -41,7 +42,7 @@ fn serve_play_routes() {
       http.Config {},
       sign_in,
       http.coded_errors,
-      add_play_routes,
+      add_all_but_briefing_and_rehearsal,
       store: database.upkeep(),
     )
   }

@@ -2,11 +2,11 @@
 import server/scenarios { anonymous, wait }
 import server/two_worlds
 import ./game { Game, all_day, choice_of, coal_plan, new_game, on_day }
-import ./main { with_hourly_luck, with_server, without_briefing }
+import ./main { with_hourly_luck, with_server, without_briefing_or_rehearsal }
 
 test "a rival can't tell what Ann is charging, or what's going to break" with scenarios {
   set_time_limit(5m)
-  two_worlds.run(without_briefing, worlds => {
+  two_worlds.run(without_briefing_or_rehearsal, worlds => {
     game = new_game()
     _ = worlds.secretly_either(
       owner: game.trainer,
@@ -26,7 +26,7 @@ test "a rival can't tell what Ann is charging, or what's going to break" with sc
 
 test "a shift can't tell whether a later day's outlook was chosen" with scenarios {
   set_time_limit(5m)
-  two_worlds.run(without_briefing, worlds => {
+  two_worlds.run(without_briefing_or_rehearsal, worlds => {
     game = new_game()
     outsiders = [game.ann, anonymous()]
     _ = worlds.secretly(owner: game.trainer, outsiders, () => game.choose(2, "cold"))
