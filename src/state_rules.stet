@@ -66,7 +66,8 @@ fn results_are_final(before: State, after: State) -> Bool {
   })
 }
 
-fn pays_by_statements(before: State, after: State) -> Bool {
+// This, the next and `all_leagues` are inline so that the proofs can follow `remove_member`'s loop.
+inline fn pays_by_statements(before: State, after: State) -> Bool {
   all_leagues(before, after, :ran_a_day, (id, was, now) => {
     stored = after.results.get((id, was.next_day)) else return false
     day = stored.read(private_rows.read_as(id)) else return false
@@ -78,7 +79,7 @@ fn pays_by_statements(before: State, after: State) -> Bool {
   })
 }
 
-fn stands_between_days(before: State, after: State) -> Bool {
+inline fn stands_between_days(before: State, after: State) -> Bool {
   all_leagues(before, after, :ran_no_day, (_, was, now) => {
     now.grid_state == was.grid_state
       and now.outlook == was.outlook
@@ -96,7 +97,7 @@ type LeagueEdit = ran_a_day | ran_no_day
 
 // Whether `holds` of each league that was edited in that way, given its id and the league as it was
 // and as it is now. A league that was founded or deleted doesn't count.
-fn all_leagues(
+inline fn all_leagues(
   before: State,
   after: State,
   wanted: LeagueEdit,
