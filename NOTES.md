@@ -24,14 +24,15 @@
 8. **Totals.** A statement's totals agree exactly with its entries, whenever its day was run.
 9. **Outlooks.** A day is run on the outlook that its forecast showed. That's the trainer's choice,
    if one was accepted and hasn't been replaced or withdrawn. Once the forecast is out, choosing the
-   outlook that it shows is still accepted and listed, and withdrawing when there's no choice is 404.
+   outlook that it shows is still accepted and listed, and withdrawing when there's no choice is
+   404.
 10. **Secrets.** No rival sees or changes my plan, and no shift knows of a breakdown or the real
     demand in advance. Until a day is the next to be run, no shift can tell what outlook the trainer
     chose for it, or whether they chose at all. What a finished day shows, such as a rate or a
     generator's state at midnight, is no secret.
 11. **Faithful rehearsals.** Given the plans, breakdowns and demand that the real day turns out to
-    have, with its what-ifs in the order of the real breakdowns, a rehearsal gives exactly that day's
-    report and my statement.
+    have, with its what-ifs in the order of the real breakdowns, a rehearsal gives exactly that
+    day's report and my statement.
 12. **Private rehearsals.** A rehearsal changes nothing, and nobody else in the league can tell that
     I ran one. Its reply or refusal is the same whatever the other stations have submitted, and
     whatever breakdowns are to come, even for the trainer.
@@ -43,7 +44,6 @@
 ### Leagues and plans
 - A shift is one account, and nobody has two roles in one league.
 - A plan stands for later days until it's replaced, or its shift leaves.
-- A station with no plan follows the house's: everything warm all day, at its fuel cost plus 20.
 - Earnings and past statements belong to the station, so a new shift inherits them.
 - A league's first day follows a mild day that the house ran, so every generator is warm.
 - A season has 365 days. Once it's over, a rehearsal is refused as a plan is, with `too_late` or
