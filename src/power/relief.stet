@@ -95,14 +95,18 @@ fn Island.total_of(self, is_counted: fn(Source) -> Bool) -> Constraint {
 // Added to a price for each place down the merit order, so that the solver keeps to it in a tie.
 const tie_break = 1e-4
 
+fn Island.price_at(self, rank: Size) -> F64 { F64(@sources[rank].price) + F64(rank) * tie_break }
+
 fn Island.variables(self) -> List<Variable> {
   List.filled_by(@sources.size, i => Variable {
-    cost: F64(@sources[i].price) + F64(i) * tie_break,
+    cost: @price_at(i),
     bounds: bounds_of(@sources[i]),
   })
 }
 
-fn Island.cost_of(self, amounts: [F64]) -> F64 { dot(@variables().map(it => it.cost), amounts) }
+fn Island.cost_of(self, amounts: [F64]) -> F64 {
+  dot(List.filled_by(@sources.size, i => @price_at(i)), amounts)
+}
 
 fn Island.cheapest_fractions(self, constraints: [Constraint]) -> List<F64>? {
   simplex.minimize(@variables(), constraints)
